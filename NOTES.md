@@ -1,0 +1,15 @@
+# Notes
+
+## Open questions
+- **What does a caller hear when the disk fails or is full?** SPEC.md has no code for it, and the
+  change may have been saved all the same. So the server logs the cause and closes that connection
+  without a reply. Sending the request again is safe, because of `seq`.
+
+## Rules that must always hold
+1. Nobody votes on a motion while an amendment to it is pending.
+2. No vote counts without a quorum, or with a stranger or a repeated name in it.
+3. An amendment changes just the words that it names, and never leaves a motion with no words.
+4. The minutes hold the exact question that was voted, and an entry never changes.
+5. A refused request changes nothing, and an accepted one adds exactly one entry.
+6. Nobody acts on wording that has since changed, and no request acts twice.
+7. A change that got OK is never lost, and one that got no reply is never half done.
