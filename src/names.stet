@@ -1,0 +1,18 @@
+// The names of meetings and members.
+
+pub type Name = Text where is_name(it)
+
+fn is_name(text: Str) -> Bool {
+  1 <= text.size <= 32
+    and text[0] is 'a'..='z'
+    and text.bytes.all(c => c is 'a'..='z' | '0'..='9' | '-')
+}
+
+pub fn has_repeat(names: [Name]) -> Bool {
+  var seen = Set<Name>()
+  for name in names {
+    if not seen.add(name) { return true }
+  }
+
+  false
+}

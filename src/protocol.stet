@@ -1,0 +1,38 @@
+// Parses a line into a request. These are failures 2 to 6 in SPEC.md.
+import ./names { Name }
+import ./refusal { Refusal }
+
+pub type Request = command(Command)
+
+pub type Command = open(meeting: Name, roll: List<Name>)
+
+pub fn parse(line: [u8]) -> Request {
+  fields = split_fields(line)
+  arguments = fields[1..]
+  match fields[0] {
+    "OPEN" => {
+      check_count(arguments, 2)
+      :command(:open(parse_name(arguments[0]), parse_names(arguments[1])))
+    }
+    else => fail Refusal.unknown_command
+  }
+}
+
+fn split_fields(line: [u8]) -> List<Str> {
+  if line.is_empty() { fail Refusal.missing }
+  if line.any(byte => byte < ' ' or byte == 0x7f) { fail Refusal.malformed }
+  text = line.utf8() else fail Refusal.malformed
+  fields = text.split(' ').list()
+  if fields.any(field => field.is_empty()) { fail Refusal.malformed }
+  fields
+}
+
+fn check_count(arguments: [Str], count: Int) {
+  if arguments.size < count { fail Refusal.missing }
+  if arguments.size > count { fail Refusal.malformed }
+}
+
+fn parse_name(field: Str) -> Name { Name.of(field) else fail Refusal.malformed }
+
+// Parses a list of one or more names.
+fn parse_names(field: Str) -> List<Name> { field.split(',').list().map(name => parse_name(name)) }

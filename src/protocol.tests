@@ -1,0 +1,27 @@
+import ./helpers { expect_replies }
+
+test "a line's bytes and spaces are checked before its command" {
+  expect parse("") fails :missing
+  expect parse(each(" ", " X", "X ", "X  y", "X\ty", "X\r", "X\u{0}", "X\u{7f}")) fails :malformed
+  expect parse([0x58, 0xff]) fails :malformed
+  expect parse([0xed, 0xa0, 0x80]) fails :malformed  // A surrogate.
+  expect parse([0xc0, 0xaf]) fails :malformed        // An overlong form.
+  expect parse(each("open a b", "OPENa", "é", "\u{85}")) fails :unknown_command
+}
+
+test "fields are counted before their forms are checked" {
+  expect_replies([
+    ("OPEN", "ERR MISSING"),
+    ("OPEN June", "ERR MISSING"),
+    ("OPEN june ann bob", "ERR MALFORMED"),
+  ])
+}
+
+test "a name is 1 to 32 of a-z, 0-9 and hyphen, and starts with a letter" {
+  longest = "z" + "9-".repeat(15) + "a"
+  expect_replies([("OPEN {longest} a,{longest}", "OK 1")])
+
+  bad = each("{longest}a", "Ann", "1st", "-", "-a", "a_b", "é", "a,", ",a", "a,,b")
+  expect parse("OPEN {bad} ann") fails :malformed
+  expect parse("OPEN june {bad}") fails :malformed
+}

@@ -1,0 +1,65 @@
+// Handles one connection. A change gets its reply only once it's safely on disk.
+import error
+import net
+import tasks
+import server/listener
+import server/rules
+import ./commands
+import ./protocol { Command }
+import ./refusal { Refusal }
+import ./state { database }
+
+const max_line_size = 8_192  // This counts the line's ending.
+
+// How much a caller may send ahead while it reads none of its replies.
+const max_unread_requests = 16 << 20
+
+pub const options: listener.Options = listener.Options {
+  idle_timeout: 24h,  // A terminal is silent for as long as a debate lasts.
+  read_timeout: 60s,
+  shutdown_timeout: 4s,
+  limits: tasks.Limits { cpu: :per_slice(10s), memory: 4 * max_unread_requests },
+}
+
+pub fn handle_connection(edit connection: listener.Connection) {
+  loop {
+    connection.mark_idle()  // A shutdown doesn't wait for a connection that is between requests.
+    line = read_request(edit connection)
+    reply = respond(line) catch e {
+      match e {
+        Refusal(refusal) => "ERR {refusal.code()}"
+        // Neither OK nor ERR would be true of a change that may have been saved.
+        error.Error(failure) => {
+          Log.line("closing a connection, because the store failed: {failure}")
+          return
+        }
+      }
+    }
+
+    connection.send_while_reading("{reply}\n", max_unread_requests)
+  }
+}
+
+// The protocol has no message for the end of a connection.
+pub fn send_goodbye(_socket: net.Conn, _reason: listener.EndReason) {}
+
+// Returns the next line without its ending, or none if it was too long and has been discarded.
+fn read_request(edit connection: listener.Connection) -> List<u8>? {
+  line = connection.read_line(max_line_size) catch :too_long {
+    connection.skip_line()
+    return none
+  }
+
+  ending_size = if connection.had_crlf { 2 } else { 1 }
+  if line.size + ending_size > max_line_size { none } else { line }
+}
+
+fn respond(line: List<u8>?) -> Text {
+  match protocol.parse(line else fail Refusal.line_too_long) {
+    :command(command) => save(command)
+  }
+}
+
+fn save(command: Command) -> Text {
+  database.change(rules.no_caller(), (state, _) => commands.run(edit state, command))
+}
