@@ -1,6 +1,7 @@
 // Helpers for tests that send requests to a State, with no network or disk.
 import ./commands
 import ./protocol
+import ./queries
 import ./state { State }
 
 // Answers a request as talk.stet does, but doesn't roll back a refused one's edits.
@@ -11,6 +12,7 @@ pub fn send(edit state: State, line: [u8]) -> Text {
 fn respond(edit state: State, line: [u8]) -> Text {
   match protocol.parse(line) {
     :command(command) => commands.run(edit state, command)
+    :query(query) => queries.run(state, query)
   }
 }
 

@@ -19,6 +19,8 @@ test "a meeting is shared by all connections, and survives a power failure" {
     power_loss()
     start([])
     expect ask("c", "OPEN june cy") == "ERR EXISTS"
+    expect ask("c", "LIST") == "OK june"
+    expect ask("c", "ENTRY june 1") == "OK 1 OPENED ann,bob"
   })
 }
 

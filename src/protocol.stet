@@ -2,9 +2,11 @@
 import ./names { Name }
 import ./refusal { Refusal }
 
-pub type Request = command(Command)
+pub type Request = command(Command) | query(Query)
 
 pub type Command = open(meeting: Name, roll: List<Name>)
+
+pub type Query = entry(meeting: Name, number: Int) | list
 
 pub fn parse(line: [u8]) -> Request {
   fields = split_fields(line)
@@ -13,6 +15,14 @@ pub fn parse(line: [u8]) -> Request {
     "OPEN" => {
       check_count(arguments, 2)
       :command(:open(parse_name(arguments[0]), parse_names(arguments[1])))
+    }
+    "ENTRY" => {
+      check_count(arguments, 2)
+      :query(:entry(parse_name(arguments[0]), parse_number(arguments[1])))
+    }
+    "LIST" => {
+      check_count(arguments, 0)
+      :query(:list)
     }
     else => fail Refusal.unknown_command
   }
@@ -30,6 +40,11 @@ fn split_fields(line: [u8]) -> List<Str> {
 fn check_count(arguments: [Str], count: Int) {
   if arguments.size < count { fail Refusal.missing }
   if arguments.size > count { fail Refusal.malformed }
+}
+
+fn parse_number(field: Str) -> Int {
+  if field.size > 9 or (field.size > 1 and field.starts_with("0")) { fail Refusal.malformed }
+  field.parse_digits(10) else fail Refusal.malformed
 }
 
 fn parse_name(field: Str) -> Name { Name.of(field) else fail Refusal.malformed }

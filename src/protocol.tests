@@ -14,6 +14,9 @@ test "fields are counted before their forms are checked" {
     ("OPEN", "ERR MISSING"),
     ("OPEN June", "ERR MISSING"),
     ("OPEN june ann bob", "ERR MALFORMED"),
+    ("ENTRY june", "ERR MISSING"),
+    ("ENTRY june 1 1", "ERR MALFORMED"),
+    ("LIST all", "ERR MALFORMED"),
   ])
 }
 
@@ -24,4 +27,12 @@ test "a name is 1 to 32 of a-z, 0-9 and hyphen, and starts with a letter" {
   bad = each("{longest}a", "Ann", "1st", "-", "-a", "a_b", "é", "a,", ",a", "a,,b")
   expect parse("OPEN {bad} ann") fails :malformed
   expect parse("OPEN june {bad}") fails :malformed
+}
+
+test "a number is 1 to 9 digits, with no leading zero" {
+  expect parse("ENTRY june 0") == :query(:entry("june", 0))
+  expect parse("ENTRY june 999999999") == :query(:entry("june", 999_999_999))
+
+  bad = each("00", "01", "1000000000", "+1", "-1", "-", "1.0", "1_0", "1a", "١")
+  expect parse("ENTRY june {bad}") fails :malformed
 }

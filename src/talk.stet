@@ -1,11 +1,14 @@
-// Handles one connection. A change gets its reply only once it's safely on disk.
+// Handles one connection. A change gets its reply only once it's safely on disk, and a query sees
+// only what's on disk.
 import error
 import net
 import tasks
 import server/listener
 import server/rules
+import server/store
 import ./commands
 import ./protocol { Command }
+import ./queries
 import ./refusal { Refusal }
 import ./state { database }
 
@@ -57,6 +60,7 @@ fn read_request(edit connection: listener.Connection) -> List<u8>? {
 fn respond(line: List<u8>?) -> Text {
   match protocol.parse(line else fail Refusal.line_too_long) {
     :command(command) => save(command)
+    :query(query) => store.read_state(database.state(), state => queries.run(state, query))
   }
 }
 
