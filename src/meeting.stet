@@ -1,13 +1,25 @@
 // One meeting, and the rules for changing it. Nothing here uses a port.
 import server/store
+import ./floor { Floor, Motion }
+import ./minutes { Entry }
 import ./names { Name }
 import ./refusal { Refusal }
+import ./wording
 
 const max_roll_size = 100
+const max_entries = 2_000
 
+// Any change but OPEN.
+pub type Change = move(Proposal)
+
+pub data Proposal { mover: Name, seconder: Name, words: List<Text> }
+
+// All that the rules need to know of a meeting. The entries themselves are in state.stet.
 pub type Meeting {
   pub readonly roll: List<Name>,
   pub readonly latest: Int = 1,  // The number of the latest entry.
+  pub readonly item_count: Int = 0,
+  pub readonly floor: Floor = :idle,
 }
 
 pub Meeting is store.Row
@@ -16,4 +28,40 @@ pub fn Meeting.open(roll: [Name]) -> Meeting {
   if names.has_repeat(roll) { fail Refusal.duplicate }
   if roll.size > max_roll_size { fail Refusal.full }
   Meeting { roll: copy roll }
+}
+
+// Makes a change, and returns the entry that records it, whose number is the new `latest`.
+pub fn Meeting.step(edit self, seq: Int, change: Change) -> Entry {
+  if seq != @latest { fail Refusal.stale(@latest) }
+  Outcome { floor, entry } = match change {
+    :move(proposal) => @move(proposal)
+  }
+
+  // The last entry is kept for ADJOURN.
+  if @latest + 1 >= max_entries { fail Refusal.full }
+
+  @floor = floor
+  @latest += 1
+  if entry is :moved(..) { @item_count += 1 }
+  entry
+}
+
+// What a change would do. Each function below works one out, or refuses, and edits nothing.
+data Outcome { floor: Floor, entry: Entry }
+
+fn Meeting.move(self, proposal: Proposal) -> Outcome {
+  if @floor is not :idle { fail Refusal.floor_busy }
+  @check_proposal(proposal)
+
+  motion = Motion { id: @item_count + 1, mover: proposal.mover, wording: proposal.words }
+  Outcome {
+    floor: :main(motion),
+    entry: :moved(motion.id, proposal.mover, proposal.seconder, motion.question()),
+  }
+}
+
+fn Meeting.check_proposal(self, proposal: Proposal) {
+  if not @roll.has(proposal.mover) or not @roll.has(proposal.seconder) { fail Refusal.not_member }
+  if proposal.mover == proposal.seconder { fail Refusal.duplicate }
+  wording.check_length(proposal.words)
 }

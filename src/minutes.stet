@@ -1,11 +1,14 @@
 // The entries in a meeting's minutes, and how they're written.
 import ./names { Name }
 
-pub type Entry = opened(roll: List<Name>)
+pub type Entry =
+  | opened(roll: List<Name>)
+  | moved(id: Int, mover: Name, seconder: Name, question: Text)
 
 pub fn Entry.text(self) -> Text {
   match self {
     :opened(roll) => "OPENED {list_text(roll)}"
+    :moved(id, mover, seconder, question) => "MOVED {id} {mover} {seconder} {question}"
   }
 }
 

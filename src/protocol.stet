@@ -1,12 +1,19 @@
 // Parses a line into a request. These are failures 2 to 6 in SPEC.md.
+import ./meeting { Change, Proposal }
 import ./names { Name }
 import ./refusal { Refusal }
 
 pub type Request = command(Command) | query(Query)
 
-pub type Command = open(meeting: Name, roll: List<Name>)
+pub type Command =
+  | open(meeting: Name, roll: List<Name>)
+  | change(meeting: Name, seq: Int, change: Change)
 
-pub type Query = entry(meeting: Name, number: Int) | list
+pub type Query =
+  | floor(meeting: Name)
+  | show(meeting: Name, id: Int)
+  | entry(meeting: Name, number: Int)
+  | list
 
 pub fn parse(line: [u8]) -> Request {
   fields = split_fields(line)
@@ -15,6 +22,18 @@ pub fn parse(line: [u8]) -> Request {
     "OPEN" => {
       check_count(arguments, 2)
       :command(:open(parse_name(arguments[0]), parse_names(arguments[1])))
+    }
+    "MOVE" => {
+      if arguments.size < 5 { fail Refusal.missing }
+      change_request(arguments, :move(parse_proposal(arguments[2], arguments[3], arguments[4..])))
+    }
+    "FLOOR" => {
+      check_count(arguments, 1)
+      :query(:floor(parse_name(arguments[0])))
+    }
+    "SHOW" => {
+      check_count(arguments, 2)
+      :query(:show(parse_name(arguments[0]), parse_number(arguments[1])))
     }
     "ENTRY" => {
       check_count(arguments, 2)
@@ -40,6 +59,19 @@ fn split_fields(line: [u8]) -> List<Str> {
 fn check_count(arguments: [Str], count: Int) {
   if arguments.size < count { fail Refusal.missing }
   if arguments.size > count { fail Refusal.malformed }
+}
+
+// Every change but OPEN begins with the meeting and `seq`.
+fn change_request(arguments: [Str], take change: Change) -> Request {
+  :command(:change(parse_name(arguments[0]), parse_number(arguments[1]), change))
+}
+
+fn parse_proposal(mover: Str, seconder: Str, words: [Str]) -> Proposal {
+  Proposal {
+    mover: parse_name(mover),
+    seconder: parse_name(seconder),
+    words: words.map(word => copy word),
+  }
 }
 
 fn parse_number(field: Str) -> Int {

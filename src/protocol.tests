@@ -14,6 +14,12 @@ test "fields are counted before their forms are checked" {
     ("OPEN", "ERR MISSING"),
     ("OPEN June", "ERR MISSING"),
     ("OPEN june ann bob", "ERR MALFORMED"),
+    ("MOVE june x ann bob", "ERR MISSING"),
+    ("MOVE june x ann bob Buy", "ERR MALFORMED"),
+    ("FLOOR", "ERR MISSING"),
+    ("FLOOR june 1", "ERR MALFORMED"),
+    ("SHOW june", "ERR MISSING"),
+    ("SHOW june 1 1", "ERR MALFORMED"),
     ("ENTRY june", "ERR MISSING"),
     ("ENTRY june 1 1", "ERR MALFORMED"),
     ("LIST all", "ERR MALFORMED"),

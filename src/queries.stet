@@ -1,10 +1,19 @@
 // Answers the requests that only read.
 import ./minutes { list_text }
 import ./protocol { Query }
+import ./refusal { Refusal }
 import ./state { State }
 
 pub fn run(state: State, query: Query) -> Text {
   match query {
+    :floor(name) => {
+      meeting = state.meeting(name)
+      "OK {meeting.latest} {meeting.floor.state_name()} {list_text(meeting.floor.pending_ids())}"
+    }
+    :show(name, id) => {
+      question = state.meeting(name).floor.question(id) else fail Refusal.no_item
+      "OK {id} PENDING {question}"
+    }
     :entry(name, number) => "OK {number} {state.entry(name, number).text()}"
     :list => "OK {list_text(state.meeting_names())}"
   }

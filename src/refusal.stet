@@ -6,8 +6,13 @@ pub type Refusal =
   | unknown_command
   | exists
   | no_meeting
+  | stale(latest: Int)
+  | no_item
   | no_entry
+  | floor_busy
+  | not_member
   | duplicate
+  | too_long
   | full
 
 pub fn Refusal.code(self) -> Text {
@@ -18,8 +23,13 @@ pub fn Refusal.code(self) -> Text {
     :unknown_command => "UNKNOWN_COMMAND"
     :exists => "EXISTS"
     :no_meeting => "NO_MEETING"
+    :stale(latest) => "STALE {latest}"
+    :no_item => "NO_ITEM"
     :no_entry => "NO_ENTRY"
+    :floor_busy => "FLOOR_BUSY"
+    :not_member => "NOT_MEMBER"
     :duplicate => "DUPLICATE"
+    :too_long => "TOO_LONG"
     :full => "FULL"
   }
 }

@@ -1,7 +1,7 @@
 // The stored data. It's on disk, since the limits allow far more than fits in memory.
 import server/saved_state
 import server/store
-import ./meeting { Meeting }
+import ./meeting { Change, Meeting }
 import ./minutes { Entry }
 import ./names { Name }
 import ./refusal { Refusal }
@@ -29,13 +29,30 @@ pub State is saved_state.Stored {
 
 pub fn State.new() -> State { State {} }
 
-pub fn State.open(edit self, name: Name, roll: [Name]) {
+// Creates a meeting, and returns its first entry.
+pub fn State.open(edit self, name: Name, roll: [Name]) -> Entry {
   if @meetings.has(name) { fail Refusal.exists }
   meeting = Meeting.open(roll)
   if @names.size() >= max_meetings { fail Refusal.full }
+
+  entry = Entry.opened(copy roll)
+  @minutes.insert((name, meeting.latest), entry)
   @meetings.insert(name, meeting)
-  @minutes.insert((name, meeting.latest), :opened(copy roll))
   @names.insert(@names.size() + 1, name)
+  entry
+}
+
+// Makes any change but OPEN, and returns the entry that it added.
+pub fn State.step(edit self, name: Name, seq: Int, change: Change) -> Entry {
+  var meeting = @meeting(name)
+  entry = meeting.step(seq, change)
+  @minutes.insert((name, meeting.latest), entry)
+  @meetings.put(name, meeting)
+  entry
+}
+
+pub fn State.meeting(self, name: Name) -> Meeting {
+  @meetings.get(name) else fail Refusal.no_meeting
 }
 
 pub fn State.meeting_names(self) -> List<Name> { @names.all().values() }

@@ -3,7 +3,7 @@
 // Returns whether the rule allows this edit to a State that has one meeting.
 fn is_allowed(make_edit: fn(edit State)) -> Bool {
   var before = State.new()
-  before.open("june", ["ann"])
+  _ = before.open("june", ["ann"])
 
   var after = copy before, tx = saved_state.fake_tx("", Moment.epoch())
   make_edit(edit after)

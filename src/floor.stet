@@ -1,0 +1,31 @@
+// The stack of pending items (R3), and their questions (R8).
+import ./names { Name }
+
+pub data Motion { id: Int, mover: Name, wording: List<Text> }
+
+pub type Floor = idle | main(Motion)
+
+pub fn Floor.state_name(self) -> Str {
+  match self {
+    :idle => "IDLE"
+    :main(_) => "MAIN"
+  }
+}
+
+// The main motion's id is first, and the top item's is last.
+pub fn Floor.pending_ids(self) -> List<Int> {
+  match self {
+    :idle => []
+    :main(motion) => [motion.id]
+  }
+}
+
+// Returns an item's question as it stands now, or none if the item isn't pending.
+pub fn Floor.question(self, id: Int) -> Text? {
+  match self {
+    :main(motion) if id == motion.id => motion.question()
+    else => none
+  }
+}
+
+pub fn Motion.question(self) -> Text { @wording.join(" ") }
