@@ -9,6 +9,8 @@ fn is_name(text: Str) -> Bool {
 }
 
 pub fn has_repeat(names: [Name]) -> Bool {
+  claim result == not names.all_distinct(name => name)
+
   var seen = Set<Name>()
   for name in names {
     if not seen.add(name) { return true }

@@ -9,9 +9,12 @@ pub type Refusal =
   | stale(latest: Int)
   | no_item
   | no_entry
+  | not_pending
+  | amendment_pending(top: Int)
   | floor_busy
   | not_member
   | duplicate
+  | no_quorum
   | too_long
   | full
 
@@ -26,9 +29,12 @@ pub fn Refusal.code(self) -> Text {
     :stale(latest) => "STALE {latest}"
     :no_item => "NO_ITEM"
     :no_entry => "NO_ENTRY"
+    :not_pending => "NOT_PENDING"
+    :amendment_pending(top) => "AMENDMENT_PENDING {top}"
     :floor_busy => "FLOOR_BUSY"
     :not_member => "NOT_MEMBER"
     :duplicate => "DUPLICATE"
+    :no_quorum => "NO_QUORUM"
     :too_long => "TOO_LONG"
     :full => "FULL"
   }

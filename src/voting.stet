@@ -1,0 +1,39 @@
+// Who may vote on what, and what a vote decides (R5, R9 and R10).
+import ./names { Name }
+import ./refusal { Refusal }
+
+pub data RollCall { ayes: List<Name>, noes: List<Name>, abstainers: List<Name> }
+
+pub table Result | code: Str {
+  carried        | "CARRIED"
+  failed         | "FAILED"
+}
+
+// The vote gate. `pending` is the stack of ids, with its top last.
+pub fn check_vote(pending: [Int], id: Int, roll: [Name], call: RollCall) {
+  // **P1.** A vote is allowed exactly when it's on the top item, every name is on the roll, none
+  // repeats, and more than half of the roll is listed.
+  spec listed = call.ayes + call.noes + call.abstainers
+  claim succeeds
+    == (pending.last() == some(id)
+      and (every name in listed { roll.has(name) })
+      and listed.all_distinct(name => name)
+      and 2 * listed.size > roll.size)
+
+  check_top(pending, id)
+  present = call.ayes + call.noes + call.abstainers
+  if not present.all(name => roll.has(name)) { fail Refusal.not_member }
+  if names.has_repeat(present) { fail Refusal.duplicate }
+  if 2 * present.size <= roll.size { fail Refusal.no_quorum }
+}
+
+// Only the top item can be amended, voted on or withdrawn.
+pub fn check_top(pending: [Int], id: Int) {
+  if not pending.has(id) { fail Refusal.not_pending }
+  top = pending[pending.size - 1]
+  if id != top { fail Refusal.amendment_pending(top) }
+}
+
+pub fn RollCall.result(self) -> Result {
+  if @ayes.size > @noes.size { :carried } else { :failed }
+}
