@@ -17,5 +17,9 @@ fn reply(number: Int, entry: Entry) -> Text {
   match entry {
     :opened(_) => "OK {number}"
     :moved(id, ..) => "OK {number} {id}"
+    :voted(_, result, call, question) => {
+      counts = "{call.ayes.size} {call.noes.size} {call.abstainers.size}"
+      "OK {number} {result.code} {counts} {question}"
+    }
   }
 }

@@ -51,3 +51,34 @@ test "MOVE gives the first refusal that applies" {
     ("MOVE june 2 zed zed {too_long}", "ERR FLOOR_BUSY"),
   ])
 }
+
+test "a vote settles a motion, and the same text can be moved again under a new id" {
+  expect_replies([
+    ("OPEN june ann,bob,cy,di", "OK 1"),
+    ("MOVE june 1 ann bob Buy buses", "OK 2 1"),
+    ("VOTE june 2 1 cy ann bob", "OK 3 FAILED 1 1 1 Buy buses"),
+    ("FLOOR june", "OK 3 IDLE -"),
+    ("MOVE june 3 ann bob Buy buses", "OK 4 2"),
+    ("VOTE june 4 2 di,ann,cy bob -", "OK 5 CARRIED 3 1 0 Buy buses"),
+    ("SHOW june 1", "OK 1 FAILED Buy buses"),
+    ("SHOW june 2", "OK 2 CARRIED Buy buses"),
+    ("SHOW june 3", "ERR NO_ITEM"),
+    ("ENTRY june 5", "OK 5 VOTED 2 CARRIED di,ann,cy bob - Buy buses"),
+  ])
+}
+
+test "a refused vote leaves its item pending, and a repeated one doesn't count twice" {
+  expect_replies([
+    ("OPEN june ann,bob,cy", "OK 1"),
+    ("MOVE june 1 ann bob Buy buses", "OK 2 1"),
+    ("VOTE june 2 0 zed zed -", "ERR NO_ITEM"),
+    ("VOTE june 2 2 zed zed -", "ERR NO_ITEM"),
+    ("VOTE june 2 1 zed zed -", "ERR NOT_MEMBER"),
+    ("VOTE june 2 1 ann ann -", "ERR DUPLICATE"),
+    ("VOTE june 2 1 ann - -", "ERR NO_QUORUM"),
+    ("FLOOR june", "OK 2 MAIN 1"),
+    ("VOTE june 2 1 ann,bob - -", "OK 3 CARRIED 2 0 0 Buy buses"),
+    ("VOTE june 2 1 ann,bob - -", "ERR STALE 3"),
+    ("VOTE june 3 1 ann,bob - -", "ERR NOT_PENDING"),
+  ])
+}

@@ -29,3 +29,11 @@ pub fn Floor.question(self, id: Int) -> Text? {
 }
 
 pub fn Motion.question(self) -> Text { @wording.join(" ") }
+
+// Returns the floor without its top item, and with no wording changed.
+pub fn Floor.popped(self) -> Floor {
+  match self {
+    :idle => panic("no item is pending")
+    :main(_) => :idle
+  }
+}

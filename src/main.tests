@@ -1,5 +1,6 @@
 // These tests run the real main on a simulated network, disk and clock.
-import server/scenarios { close, power_loss, start, write_bytes }
+import tasks
+import server/scenarios { close, power_loss, set_disk_fault, start, wait, write_bytes }
 
 with scenarios
 
@@ -21,6 +22,37 @@ test "a meeting is shared by all connections, and survives a power failure" {
     expect ask("c", "OPEN june cy") == "ERR EXISTS"
     expect ask("c", "LIST") == "OK june"
     expect ask("c", "ENTRY june 1") == "OK 1 OPENED ann,bob"
+  })
+}
+
+test "when several connections vote at once, one gets OK and the rest get STALE (P6)" {
+  scenarios.run(main, () => {
+    expect ask("clerk", "OPEN june ann,bob,cy") == "OK 1"
+    expect ask("clerk", "MOVE june 1 ann bob Buy buses") == "OK 2 1"
+
+    ayes = ["ann,bob", "bob,ann", "bob,cy", "cy,ann"]
+    replies =
+      simulate(only: [], () => tasks.map(ayes, list => ask(list, "VOTE june 2 1 {list} - -")))
+
+    winner = replies.find("OK 3 CARRIED 2 0 0 Buy buses") else panic("no vote was accepted")
+    expect replies.count(reply => reply == "ERR STALE 3") == ayes.size - 1
+    expect ask("clerk", "ENTRY june 3") == "OK 3 VOTED 1 CARRIED {ayes[winner]} - - Buy buses"
+    expect ask("clerk", "FLOOR june") == "OK 3 IDLE -"
+  })
+}
+
+test "a refusal never tells of a change that isn't on disk yet" {
+  scenarios.run(main, () => {
+    expect ask("a", "OPEN june ann,bob") == "OK 1"
+    set_disk_fault(:slow(2s))
+    _ = tasks.all(
+      () => ask("a", "MOVE june 1 ann bob Buy buses"),
+      () => {
+        wait(100ms)
+        expect ask("b", "MOVE june 1 bob ann Sell buses") == "ERR STALE 2"
+        expect ask("b", "FLOOR june") == "OK 2 MAIN 1"
+      },
+    )
   })
 }
 

@@ -4,13 +4,14 @@ import ./floor { Floor, Motion }
 import ./minutes { Entry }
 import ./names { Name }
 import ./refusal { Refusal }
+import ./voting { RollCall }
 import ./wording
 
 const max_roll_size = 100
 const max_entries = 2_000
 
 // Any change but OPEN.
-pub type Change = move(Proposal)
+pub type Change = move(Proposal) | vote(id: Int, call: RollCall)
 
 pub data Proposal { mover: Name, seconder: Name, words: List<Text> }
 
@@ -35,6 +36,7 @@ pub fn Meeting.step(edit self, seq: Int, change: Change) -> Entry {
   if seq != @latest { fail Refusal.stale(@latest) }
   Outcome { floor, entry } = match change {
     :move(proposal) => @move(proposal)
+    :vote(id, call) => @vote(id, call)
   }
 
   // The last entry is kept for ADJOURN.
@@ -58,6 +60,21 @@ fn Meeting.move(self, proposal: Proposal) -> Outcome {
     floor: :main(motion),
     entry: :moved(motion.id, proposal.mover, proposal.seconder, motion.question()),
   }
+}
+
+fn Meeting.vote(self, id: Int, call: RollCall) -> Outcome {
+  @check_exists(id)
+  voting.check_vote(@floor.pending_ids(), id, @roll, call)
+
+  Outcome { floor: @floor.popped(), entry: :voted(id, call.result(), call, @pending_question(id)) }
+}
+
+fn Meeting.check_exists(self, id: Int) {
+  if not 1 <= id <= @item_count { fail Refusal.no_item }
+}
+
+fn Meeting.pending_question(self, id: Int) -> Text {
+  @floor.question(id) else panic("the item isn't pending")
 }
 
 fn Meeting.check_proposal(self, proposal: Proposal) {

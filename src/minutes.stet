@@ -1,14 +1,31 @@
 // The entries in a meeting's minutes, and how they're written.
 import ./names { Name }
+import ./voting { Result, RollCall }
 
 pub type Entry =
   | opened(roll: List<Name>)
   | moved(id: Int, mover: Name, seconder: Name, question: Text)
+  | voted(id: Int, result: Result, call: RollCall, question: Text)
+
+// How an item left the stack, and its question as it stood then (R8).
+pub data Ending { id: Int, status: Text, question: Text }
+
+// Returns the items that this entry took off the stack.
+pub fn Entry.endings(self) -> List<Ending> {
+  match self {
+    :opened(_) | :moved(..) => []
+    :voted(id, result, _, question) => [Ending { id, status: result.code, question }]
+  }
+}
 
 pub fn Entry.text(self) -> Text {
   match self {
     :opened(roll) => "OPENED {list_text(roll)}"
     :moved(id, mover, seconder, question) => "MOVED {id} {mover} {seconder} {question}"
+    :voted(id, result, call, question) => {
+      lists = "{list_text(call.ayes)} {list_text(call.noes)} {list_text(call.abstainers)}"
+      "VOTED {id} {result.code} {lists} {question}"
+    }
   }
 }
 

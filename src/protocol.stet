@@ -2,6 +2,7 @@
 import ./meeting { Change, Proposal }
 import ./names { Name }
 import ./refusal { Refusal }
+import ./voting { RollCall }
 
 pub type Request = command(Command) | query(Query)
 
@@ -26,6 +27,16 @@ pub fn parse(line: [u8]) -> Request {
     "MOVE" => {
       if arguments.size < 5 { fail Refusal.missing }
       change_request(arguments, :move(parse_proposal(arguments[2], arguments[3], arguments[4..])))
+    }
+    "VOTE" => {
+      check_count(arguments, 6)
+      call = RollCall {
+        ayes: parse_list(arguments[3]),
+        noes: parse_list(arguments[4]),
+        abstainers: parse_list(arguments[5]),
+      }
+
+      change_request(arguments, :vote(parse_number(arguments[2]), call))
     }
     "FLOOR" => {
       check_count(arguments, 1)
@@ -83,3 +94,8 @@ fn parse_name(field: Str) -> Name { Name.of(field) else fail Refusal.malformed }
 
 // Parses a list of one or more names.
 fn parse_names(field: Str) -> List<Name> { field.split(',').list().map(name => parse_name(name)) }
+
+// Parses a list that may be "-", for none.
+fn parse_list(field: Str) -> List<Name> {
+  if field == "-" { [] } else { parse_names(field) }
+}

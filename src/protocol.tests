@@ -16,6 +16,9 @@ test "fields are counted before their forms are checked" {
     ("OPEN june ann bob", "ERR MALFORMED"),
     ("MOVE june x ann bob", "ERR MISSING"),
     ("MOVE june x ann bob Buy", "ERR MALFORMED"),
+    ("VOTE june 1 1 - -", "ERR MISSING"),
+    ("VOTE june 1 1 - - - -", "ERR MALFORMED"),
+    ("VOTE june 1 1 ann,- - -", "ERR MALFORMED"),
     ("FLOOR", "ERR MISSING"),
     ("FLOOR june 1", "ERR MALFORMED"),
     ("SHOW june", "ERR MISSING"),

@@ -11,8 +11,12 @@ pub fn run(state: State, query: Query) -> Text {
       "OK {meeting.latest} {meeting.floor.state_name()} {list_text(meeting.floor.pending_ids())}"
     }
     :show(name, id) => {
-      question = state.meeting(name).floor.question(id) else fail Refusal.no_item
-      "OK {id} PENDING {question}"
+      if state.meeting(name).floor.question(id) is some(question) {
+        return "OK {id} PENDING {question}"
+      }
+
+      ending = state.ending(name, id) else fail Refusal.no_item
+      "OK {id} {ending.status} {ending.question}"
     }
     :entry(name, number) => "OK {number} {state.entry(name, number).text()}"
     :list => "OK {list_text(state.meeting_names())}"

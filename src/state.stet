@@ -2,16 +2,25 @@
 import server/saved_state
 import server/store
 import ./meeting { Change, Meeting }
-import ./minutes { Entry }
+import ./minutes { Ending, Entry }
 import ./names { Name }
 import ./refusal { Refusal }
 
 const max_meetings = 10_000
 
+// Finds an entry by the meeting and id of an item that it took off the stack.
+data EntryIndexes { ended_item: store.Index<(Name, Int)> }
+
+EntryIndexes is store.Indexes<(Name, Int), Entry> {
+  fn add_keys(edit self, key: (Name, Int), entry: Entry) {
+    for ending in entry.endings() { @ended_item.add_unique((key.0, ending.id)) }
+  }
+}
+
 // A meeting's entries are rows of their own, so that a change doesn't write the earlier ones again.
 pub type State {
   meetings: store.Table<Name, Meeting, store.OnDisk> = store.Table(),
-  minutes: store.Table<(Name, Int), Entry, store.OnDisk> = store.Table(),
+  minutes: store.Table<(Name, Int), Entry, store.OnDisk, EntryIndexes> = store.Table(),
   names: store.Table<Int, Name> = store.Table(),  // The meetings, in the order opened.
 }
 
@@ -60,4 +69,10 @@ pub fn State.meeting_names(self) -> List<Name> { @names.all().values() }
 pub fn State.entry(self, name: Name, number: Int) -> Entry {
   if not @meetings.has(name) { fail Refusal.no_meeting }
   @minutes.get((name, number)) else fail Refusal.no_entry
+}
+
+// Returns how an item left the stack, or none if it's still pending or doesn't exist.
+pub fn State.ending(self, name: Name, id: Int) -> Ending? {
+  (_, entry) = try @minutes.find(it => it.ended_item, (name, id))
+  entry.endings().first_where(ending => ending.id == id)
 }
