@@ -82,3 +82,50 @@ test "a refused vote leaves its item pending, and a repeated one doesn't count t
     ("VOTE june 3 1 ann,bob - -", "ERR NOT_PENDING"),
   ])
 }
+
+test "only its mover can withdraw an item" {
+  expect_replies([
+    ("OPEN june ann,bob", "OK 1"),
+    ("MOVE june 1 ann bob Buy buses", "OK 2 1"),
+    ("WITHDRAW june 2 2 zed", "ERR NO_ITEM"),
+    ("WITHDRAW june 2 1 zed", "ERR NOT_MEMBER"),
+    ("WITHDRAW june 2 1 bob", "ERR NOT_MOVER"),
+    ("WITHDRAW june 2 1 ann", "OK 3"),
+    ("WITHDRAW june 3 1 zed", "ERR NOT_PENDING"),
+    ("FLOOR june", "OK 3 IDLE -"),
+    ("SHOW june 1", "OK 1 WITHDRAWN Buy buses"),
+    ("ENTRY june 3", "OK 3 WITHDRAWN 1 ann Buy buses"),
+  ])
+}
+
+test "an adjourned meeting answers queries and refuses changes" {
+  expect_replies([
+    ("OPEN june ann,bob", "OK 1"),
+    ("OPEN july ann,bob", "OK 1"),
+    ("MOVE june 1 ann bob Buy buses", "OK 2 1"),
+    ("ADJOURN june 1", "ERR STALE 2"),
+    ("ADJOURN june 2", "OK 3"),
+    ("ADJOURN june 3", "ERR ADJOURNED"),
+    ("VOTE june 0 1 ann,bob - -", "ERR ADJOURNED"),
+    ("FLOOR june", "OK 3 ADJOURNED -"),
+    ("SHOW june 1", "OK 1 LAPSED Buy buses"),
+    ("ENTRY june 3", "OK 3 ADJOURNED 1"),
+    ("SHOW july 1", "ERR NO_ITEM"),
+    ("ADJOURN july 1", "OK 2"),
+    ("ENTRY july 2", "OK 2 ADJOURNED -"),
+  ])
+}
+
+test "only ADJOURN may add entry 2,000" {
+  var state = State.new()
+  expect send(edit state, "OPEN june ann,bob") == "OK 1"
+  for id in 1..=999 {
+    expect send(edit state, "MOVE june {2 * id - 1} ann bob Buy") == "OK {2 * id} {id}"
+    expect send(edit state, "WITHDRAW june {2 * id} {id} ann") == "OK {2 * id + 1}"
+  }
+
+  expect send(edit state, "MOVE june 1999 ann ann Buy") == "ERR DUPLICATE"
+  expect send(edit state, "MOVE june 1999 ann bob Buy") == "ERR FULL"
+  expect send(edit state, "FLOOR june") == "OK 1999 IDLE -"
+  expect send(edit state, "ADJOURN june 1999") == "OK 2000"
+}

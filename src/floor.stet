@@ -3,20 +3,28 @@ import ./names { Name }
 
 pub data Motion { id: Int, mover: Name, wording: List<Text> }
 
-pub type Floor = idle | main(Motion)
+pub type Floor = idle | main(Motion) | adjourned
 
 pub fn Floor.state_name(self) -> Str {
   match self {
     :idle => "IDLE"
     :main(_) => "MAIN"
+    :adjourned => "ADJOURNED"
   }
 }
 
 // The main motion's id is first, and the top item's is last.
 pub fn Floor.pending_ids(self) -> List<Int> {
   match self {
-    :idle => []
+    :idle | :adjourned => []
     :main(motion) => [motion.id]
+  }
+}
+
+pub fn Floor.top_mover(self) -> Name {
+  match self {
+    :idle | :adjourned => panic("no item is pending")
+    :main(motion) => motion.mover
   }
 }
 
@@ -33,7 +41,7 @@ pub fn Motion.question(self) -> Text { @wording.join(" ") }
 // Returns the floor without its top item, and with no wording changed.
 pub fn Floor.popped(self) -> Floor {
   match self {
-    :idle => panic("no item is pending")
+    :idle | :adjourned => panic("no item is pending")
     :main(_) => :idle
   }
 }

@@ -1,7 +1,7 @@
 // One meeting, and the rules for changing it. Nothing here uses a port.
 import server/store
 import ./floor { Floor, Motion }
-import ./minutes { Entry }
+import ./minutes { Entry, Lapsed }
 import ./names { Name }
 import ./refusal { Refusal }
 import ./voting { RollCall }
@@ -11,7 +11,11 @@ const max_roll_size = 100
 const max_entries = 2_000
 
 // Any change but OPEN.
-pub type Change = move(Proposal) | vote(id: Int, call: RollCall)
+pub type Change =
+  | move(Proposal)
+  | vote(id: Int, call: RollCall)
+  | withdraw(id: Int, member: Name)
+  | adjourn
 
 pub data Proposal { mover: Name, seconder: Name, words: List<Text> }
 
@@ -33,14 +37,17 @@ pub fn Meeting.open(roll: [Name]) -> Meeting {
 
 // Makes a change, and returns the entry that records it, whose number is the new `latest`.
 pub fn Meeting.step(edit self, seq: Int, change: Change) -> Entry {
+  if @floor is :adjourned { fail Refusal.adjourned }
   if seq != @latest { fail Refusal.stale(@latest) }
   Outcome { floor, entry } = match change {
     :move(proposal) => @move(proposal)
     :vote(id, call) => @vote(id, call)
+    :withdraw(id, member) => @withdraw(id, member)
+    :adjourn => @adjourn()
   }
 
   // The last entry is kept for ADJOURN.
-  if @latest + 1 >= max_entries { fail Refusal.full }
+  if @latest + 1 >= max_entries and change is not :adjourn { fail Refusal.full }
 
   @floor = floor
   @latest += 1
@@ -67,6 +74,20 @@ fn Meeting.vote(self, id: Int, call: RollCall) -> Outcome {
   voting.check_vote(@floor.pending_ids(), id, @roll, call)
 
   Outcome { floor: @floor.popped(), entry: :voted(id, call.result(), call, @pending_question(id)) }
+}
+
+fn Meeting.withdraw(self, id: Int, member: Name) -> Outcome {
+  @check_exists(id)
+  voting.check_top(@floor.pending_ids(), id)
+  if not @roll.has(member) { fail Refusal.not_member }
+  if member != @floor.top_mover() { fail Refusal.not_mover }
+
+  Outcome { floor: @floor.popped(), entry: :withdrawn(id, member, @pending_question(id)) }
+}
+
+fn Meeting.adjourn(self) -> Outcome {
+  lapsed = @floor.pending_ids().map(id => Lapsed { id, question: @pending_question(id) })
+  Outcome { floor: :adjourned, entry: :adjourned(lapsed) }
 }
 
 fn Meeting.check_exists(self, id: Int) {

@@ -6,6 +6,11 @@ pub type Entry =
   | opened(roll: List<Name>)
   | moved(id: Int, mover: Name, seconder: Name, question: Text)
   | voted(id: Int, result: Result, call: RollCall, question: Text)
+  | withdrawn(id: Int, member: Name, question: Text)
+  | adjourned(lapsed: List<Lapsed>)
+
+// An item that was still pending at ADJOURN. Its question is kept for SHOW.
+pub data Lapsed { id: Int, question: Text }
 
 // How an item left the stack, and its question as it stood then (R8).
 pub data Ending { id: Int, status: Text, question: Text }
@@ -15,6 +20,9 @@ pub fn Entry.endings(self) -> List<Ending> {
   match self {
     :opened(_) | :moved(..) => []
     :voted(id, result, _, question) => [Ending { id, status: result.code, question }]
+    :withdrawn(id, _, question) => [Ending { id, status: "WITHDRAWN", question }]
+    :adjourned(lapsed) =>
+      lapsed.map(item => Ending { id: item.id, status: "LAPSED", question: item.question })
   }
 }
 
@@ -26,6 +34,8 @@ pub fn Entry.text(self) -> Text {
       lists = "{list_text(call.ayes)} {list_text(call.noes)} {list_text(call.abstainers)}"
       "VOTED {id} {result.code} {lists} {question}"
     }
+    :withdrawn(id, member, question) => "WITHDRAWN {id} {member} {question}"
+    :adjourned(lapsed) => "ADJOURNED {list_text(lapsed.map(item => item.id))}"
   }
 }
 

@@ -38,6 +38,14 @@ pub fn parse(line: [u8]) -> Request {
 
       change_request(arguments, :vote(parse_number(arguments[2]), call))
     }
+    "WITHDRAW" => {
+      check_count(arguments, 4)
+      change_request(arguments, :withdraw(parse_number(arguments[2]), parse_name(arguments[3])))
+    }
+    "ADJOURN" => {
+      check_count(arguments, 2)
+      change_request(arguments, :adjourn)
+    }
     "FLOOR" => {
       check_count(arguments, 1)
       :query(:floor(parse_name(arguments[0])))

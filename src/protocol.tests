@@ -19,6 +19,10 @@ test "fields are counted before their forms are checked" {
     ("VOTE june 1 1 - -", "ERR MISSING"),
     ("VOTE june 1 1 - - - -", "ERR MALFORMED"),
     ("VOTE june 1 1 ann,- - -", "ERR MALFORMED"),
+    ("WITHDRAW june 1 1", "ERR MISSING"),
+    ("WITHDRAW june 1 1 ann bob", "ERR MALFORMED"),
+    ("ADJOURN june", "ERR MISSING"),
+    ("ADJOURN june 1 1", "ERR MALFORMED"),
     ("FLOOR", "ERR MISSING"),
     ("FLOOR june 1", "ERR MALFORMED"),
     ("SHOW june", "ERR MISSING"),

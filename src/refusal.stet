@@ -6,6 +6,7 @@ pub type Refusal =
   | unknown_command
   | exists
   | no_meeting
+  | adjourned
   | stale(latest: Int)
   | no_item
   | no_entry
@@ -14,6 +15,7 @@ pub type Refusal =
   | floor_busy
   | not_member
   | duplicate
+  | not_mover
   | no_quorum
   | too_long
   | full
@@ -26,6 +28,7 @@ pub fn Refusal.code(self) -> Text {
     :unknown_command => "UNKNOWN_COMMAND"
     :exists => "EXISTS"
     :no_meeting => "NO_MEETING"
+    :adjourned => "ADJOURNED"
     :stale(latest) => "STALE {latest}"
     :no_item => "NO_ITEM"
     :no_entry => "NO_ENTRY"
@@ -34,6 +37,7 @@ pub fn Refusal.code(self) -> Text {
     :floor_busy => "FLOOR_BUSY"
     :not_member => "NOT_MEMBER"
     :duplicate => "DUPLICATE"
+    :not_mover => "NOT_MOVER"
     :no_quorum => "NO_QUORUM"
     :too_long => "TOO_LONG"
     :full => "FULL"
