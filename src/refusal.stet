@@ -18,6 +18,7 @@ pub type Refusal =
   | not_mover
   | no_quorum
   | too_long
+  | range
   | full
 
 pub fn Refusal.code(self) -> Text {
@@ -40,6 +41,7 @@ pub fn Refusal.code(self) -> Text {
     :not_mover => "NOT_MOVER"
     :no_quorum => "NO_QUORUM"
     :too_long => "TOO_LONG"
+    :range => "RANGE"
     :full => "FULL"
   }
 }

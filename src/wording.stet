@@ -3,6 +3,22 @@ import ./refusal { Refusal }
 
 const max_bytes = 4_000
 
+// Replaces `count` words of `target`, from word `start` on. The first word is 1.
+pub fn splice(target: [Text], start: Int, count: Size, inserted: [Text]) -> List<Text> {
+  // **P2.** It refuses exactly the invalid ranges, and otherwise replaces just the words in range.
+  claim succeeds == (start >= 1 and start + count <= target.size + 1)
+  claim if fails { fails :range }
+  claim if succeeds {
+    result == target[..start - 1] + inserted + target[start + count - 1..]
+  }
+
+  if start < 1 or start > target.size + 1 - count { fail Refusal.range }
+  var words = copy target[..start - 1]
+  words.extend(inserted)
+  words.extend(target[start - 1 + count..])
+  words
+}
+
 // Refuses a wording that's over the limit, which counts the spaces between its words.
 pub fn check_length(words: [Text]) {
   if words.sum(word => word.size) + words.size - 1 > max_bytes { fail Refusal.too_long }
