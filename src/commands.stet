@@ -16,7 +16,7 @@ pub fn run(edit state: State, command: Command) -> Text {
 fn reply(number: Int, entry: Entry) -> Text {
   match entry {
     :opened(_) | :withdrawn(..) | :adjourned(_) => "OK {number}"
-    :moved(id, ..) => "OK {number} {id}"
+    :moved(id, ..) | :proposed(id, ..) => "OK {number} {id}"
     :voted(_, result, call, question) => {
       counts = "{call.ayes.size} {call.noes.size} {call.abstainers.size}"
       "OK {number} {result.code} {counts} {question}"

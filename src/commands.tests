@@ -129,3 +129,79 @@ test "only ADJOURN may add entry 2,000" {
   expect send(edit state, "FLOOR june") == "OK 1999 IDLE -"
   expect send(edit state, "ADJOURN june 1999") == "OK 2000"
 }
+
+test "the examples in SPEC.md" {
+  expect_replies([
+    ("OPEN june ann,bob,cy", "OK 1"),
+    ("MOVE june 1 ann bob Buy two buses", "OK 2 1"),
+    ("AMEND june 2 1 bob cy 2 1 three", "OK 3 2"),
+    ("VOTE june 3 1 ann,bob,cy - -", "ERR AMENDMENT_PENDING 2"),
+    ("VOTE june 3 2 bob - cy", `OK 4 CARRIED 1 0 1 AT 2 STRIKE 1 "two" INSERT "three"`),
+    ("SHOW june 1", "OK 1 PENDING Buy three buses"),
+    ("FLOOR june", "OK 4 MAIN 1"),
+    ("AMEND june 4 1 cy ann 4 0 today", "OK 5 3"),
+    ("AMEND june 5 3 ann bob 1 1", "ERR NO_CHANGE"),
+    ("ADJOURN june 5", "OK 6"),
+    ("ENTRY june 6", "OK 6 ADJOURNED 1,3"),
+  ])
+}
+
+test "AMEND gives the first refusal that applies" {
+  longest = "x".repeat(4_000)
+  expect_replies([
+    ("OPEN june ann,bob", "OK 1"),
+    ("MOVE june 1 ann bob Buy buses", "OK 2 1"),
+    ("AMEND june 2 2 zed zed 0 0 {longest}x", "ERR NO_ITEM"),
+    ("AMEND june 2 1 zed zed 0 0 {longest}x", "ERR NOT_MEMBER"),
+    ("AMEND june 2 1 ann ann 0 0 {longest}x", "ERR DUPLICATE"),
+    ("AMEND june 2 1 ann bob 0 0 {longest}x", "ERR TOO_LONG"),
+    ("AMEND june 2 1 ann bob 0 0 {longest}", "ERR RANGE"),
+    ("AMEND june 2 1 ann bob 1 1 {longest}", "ERR TOO_LONG"),
+    ("AMEND june 2 1 ann bob 1 1 Buy", "ERR NO_CHANGE"),
+    ("AMEND june 2 1 ann bob 1 0", "ERR NO_CHANGE"),
+    ("AMEND june 2 1 ann bob 1 2", "ERR EMPTY"),
+    ("AMEND june 2 1 ann bob 1 2 {longest}", "OK 3 2"),
+    ("AMEND june 3 2 ann bob 1 1 Walk", "OK 4 3"),
+    ("AMEND june 4 2 zed zed 0 0", "ERR AMENDMENT_PENDING 3"),
+    ("AMEND june 4 3 zed zed 0 0", "ERR TOO_DEEP"),
+  ])
+}
+
+test "a secondary amendment is tried on the primary, and then on the main motion" {
+  word = "x".repeat(3_995)
+  expect_replies([
+    ("OPEN june ann,bob", "OK 1"),
+    ("MOVE june 1 ann bob Buy buses", "OK 2 1"),
+    ("AMEND june 2 1 ann bob 1 2 Walk", "OK 3 2"),
+    ("AMEND june 3 2 ann bob 3 0 far", "ERR RANGE"),
+    ("AMEND june 3 2 ann bob 1 1 Walk", "ERR NO_CHANGE"),
+    ("AMEND june 3 2 ann bob 1 1 Buy buses", "ERR NO_CHANGE"),
+    ("AMEND june 3 2 ann bob 1 1", "ERR EMPTY"),
+    ("AMEND june 3 2 ann bob 2 0 {word}x", "ERR TOO_LONG"),
+    ("WITHDRAW june 3 2 ann", "OK 4"),
+    ("AMEND june 4 1 ann bob 2 1 a", "OK 5 3"),
+    ("AMEND june 5 3 ann bob 2 0 {word}", "ERR TOO_LONG"),
+    ("AMEND june 5 3 ann bob 2 0 {word.trim_suffix("x")}", "OK 6 4"),
+  ])
+}
+
+test "a question is frozen when its item leaves the stack, and only a carried one applies" {
+  expect_replies([
+    ("OPEN june ann,bob", "OK 1"),
+    ("MOVE june 1 ann bob Buy two buses", "OK 2 1"),
+    ("AMEND june 2 1 bob ann 2 1", "OK 3 2"),
+    (`AMEND june 3 2 ann bob 1 0 "six"`, "OK 4 3"),
+    ("FLOOR june", "OK 4 SECONDARY 1,2,3"),
+    ("WITHDRAW june 4 3 bob", "ERR NOT_MOVER"),
+    ("VOTE june 4 3 ann,bob - -", `OK 5 CARRIED 2 0 0 AT 1 STRIKE 0 "" INSERT ""six""`),
+    ("ENTRY june 3", `OK 3 PROPOSED 2 1 bob ann AT 2 STRIKE 1 "two" INSERT ""`),
+    ("VOTE june 5 2 ann bob -", `OK 6 FAILED 1 1 0 AT 2 STRIKE 1 "two" INSERT ""six""`),
+    ("AMEND june 6 1 bob ann 1 2 Sell", "OK 7 4"),
+    ("VOTE june 7 4 ann - bob", `OK 8 CARRIED 1 0 1 AT 1 STRIKE 2 "Buy two" INSERT "Sell"`),
+    ("AMEND june 8 1 bob ann 2 1 vans", "OK 9 5"),
+    ("ADJOURN june 9", "OK 10"),
+    ("SHOW june 1", "OK 1 LAPSED Sell buses"),
+    ("SHOW june 2", `OK 2 FAILED AT 2 STRIKE 1 "two" INSERT ""six""`),
+    ("SHOW june 5", `OK 5 LAPSED AT 2 STRIKE 1 "buses" INSERT "vans"`),
+  ])
+}

@@ -1,14 +1,28 @@
-// The stack of pending items (R3), and their questions (R8).
+// The stack of pending items (R3), how amendments apply (R6 and R7), and their questions (R8).
 import ./names { Name }
+import ./refusal { Refusal }
+import ./wording
 
 pub data Motion { id: Int, mover: Name, wording: List<Text> }
 
-pub type Floor = idle | main(Motion) | adjourned
+// Its target is the item below it, and its wording is the words that it would insert.
+pub data Amendment { id: Int, mover: Name, start: Int, count: Size, wording: List<Text> }
+
+pub type Floor =
+  | idle
+  | main(Motion)
+  | primary(Motion, Amendment)
+  | secondary(Motion, Amendment, Amendment)
+  | adjourned
+
+// ## Reading the floor
 
 pub fn Floor.state_name(self) -> Str {
   match self {
     :idle => "IDLE"
     :main(_) => "MAIN"
+    :primary(..) => "PRIMARY"
+    :secondary(..) => "SECONDARY"
     :adjourned => "ADJOURNED"
   }
 }
@@ -18,6 +32,8 @@ pub fn Floor.pending_ids(self) -> List<Int> {
   match self {
     :idle | :adjourned => []
     :main(motion) => [motion.id]
+    :primary(motion, primary) => [motion.id, primary.id]
+    :secondary(motion, primary, secondary) => [motion.id, primary.id, secondary.id]
   }
 }
 
@@ -25,23 +41,82 @@ pub fn Floor.top_mover(self) -> Name {
   match self {
     :idle | :adjourned => panic("no item is pending")
     :main(motion) => motion.mover
+    :primary(_, top) | :secondary(_, _, top) => top.mover
   }
 }
 
 // Returns an item's question as it stands now, or none if the item isn't pending.
 pub fn Floor.question(self, id: Int) -> Text? {
   match self {
-    :main(motion) if id == motion.id => motion.question()
+    :main(motion) | :primary(motion, _) | :secondary(motion, _, _) if id == motion.id =>
+      motion.question()
+    :primary(motion, primary) | :secondary(motion, primary, _) if id == primary.id =>
+      primary.question(motion.wording)
+    :secondary(_, primary, secondary) if id == secondary.id => secondary.question(primary.wording)
     else => none
   }
 }
 
 pub fn Motion.question(self) -> Text { @wording.join(" ") }
 
+fn Amendment.question(self, target: [Text]) -> Text {
+  struck = target[@start - 1..@start - 1 + @count]
+  "AT {@start} STRIKE {@count} \"{struck.join(" ")}\" INSERT \"{@wording.join(" ")}\""
+}
+
+// ## Changing the floor
+
+// Returns the floor with an amendment to its top item pushed, if that passes R7's trial.
+pub fn Floor.pushed(self, amendment: Amendment) -> Floor {
+  match self {
+    :main(motion) => {
+      amendment.try_on_motion(motion)
+      :primary(motion, amendment)
+    }
+    :primary(motion, primary) => {
+      amended = Amendment { ..primary, wording: amendment.try_on(primary.wording) }
+      amended.try_on_motion(motion)
+      :secondary(motion, primary, amendment)
+    }
+    :idle | :secondary(..) | :adjourned => panic("nothing can be amended")
+  }
+}
+
+// One step of the trial. Returns the wording that the target would have.
+fn Amendment.try_on(self, target: [Text]) -> List<Text> {
+  words = wording.splice(target, @start, @count, @wording)
+  if words == target { fail Refusal.no_change }
+  wording.check_length(words)
+  words
+}
+
+fn Amendment.try_on_motion(self, motion: Motion) {
+  if @try_on(motion.wording).is_empty() { fail Refusal.empty }
+}
+
 // Returns the floor without its top item, and with no wording changed.
 pub fn Floor.popped(self) -> Floor {
   match self {
     :idle | :adjourned => panic("no item is pending")
     :main(_) => :idle
+    :primary(motion, _) => :main(motion)
+    :secondary(motion, primary, _) => :primary(motion, primary)
+  }
+}
+
+// Returns the floor without its top item, which is applied to its target if it's an amendment.
+pub fn Floor.carried(self) -> Floor {
+  match self {
+    :idle | :adjourned => panic("no item is pending")
+    :main(_) => :idle
+    :primary(motion, top) => :main(Motion { ..motion, wording: top.applied_to(motion.wording) })
+    :secondary(motion, primary, top) =>
+      :primary(motion, Amendment { ..primary, wording: top.applied_to(primary.wording) })
+  }
+}
+
+fn Amendment.applied_to(self, target: [Text]) -> List<Text> {
+  wording.splice(target, @start, @count, @wording) catch _ {
+    panic("a target can't change while an amendment to it is pending")
   }
 }

@@ -1,6 +1,6 @@
 // These tests run the real main on a simulated network, disk and clock.
 import tasks
-import server/scenarios { close, power_loss, set_disk_fault, start, wait, write_bytes }
+import server/scenarios { close, kill, power_loss, set_disk_fault, start, wait, write_bytes }
 
 with scenarios
 
@@ -22,6 +22,27 @@ test "a meeting is shared by all connections, and survives a power failure" {
     expect ask("c", "OPEN june cy") == "ERR EXISTS"
     expect ask("c", "LIST") == "OK june"
     expect ask("c", "ENTRY june 1") == "OK 1 OPENED ann,bob"
+  })
+}
+
+test "a motion is amended twice over, voted, and found in the minutes after a restart" {
+  scenarios.run(main, () => {
+    expect ask("a", "OPEN june ann,bob,cy") == "OK 1"
+    expect ask("a", "MOVE june 1 ann bob Buy two buses") == "OK 2 1"
+    expect ask("a", "AMEND june 2 1 bob cy 2 1 three") == "OK 3 2"
+    expect ask("a", "AMEND june 3 2 cy ann 2 0 electric") == "OK 4 3"
+    expect ask("a", "VOTE june 4 1 ann,bob,cy - -") == "ERR AMENDMENT_PENDING 3"
+    expect ask("a", "VOTE june 4 3 ann,cy bob -")
+      == `OK 5 CARRIED 2 1 0 AT 2 STRIKE 0 "" INSERT "electric"`
+    expect ask("a", "VOTE june 5 2 ann - -") == "ERR NO_QUORUM"
+    expect ask("a", "VOTE june 5 2 bob - cy")
+      == `OK 6 CARRIED 1 0 1 AT 2 STRIKE 1 "two" INSERT "three electric"`
+    expect ask("b", "VOTE june 5 1 ann,bob cy -") == "ERR STALE 6"
+    expect ask("a", "VOTE june 6 1 cy ann bob") == "OK 7 FAILED 1 1 1 Buy three electric buses"
+
+    kill()
+    start([])
+    expect ask("c", "ENTRY june 7") == "OK 7 VOTED 1 FAILED cy ann bob Buy three electric buses"
   })
 }
 

@@ -1,6 +1,6 @@
 // One meeting, and the rules for changing it. Nothing here uses a port.
 import server/store
-import ./floor { Floor, Motion }
+import ./floor { Amendment, Floor, Motion }
 import ./minutes { Entry, Lapsed }
 import ./names { Name }
 import ./refusal { Refusal }
@@ -13,6 +13,7 @@ const max_entries = 2_000
 // Any change but OPEN.
 pub type Change =
   | move(Proposal)
+  | amend(id: Int, start: Int, count: Size, proposal: Proposal)
   | vote(id: Int, call: RollCall)
   | withdraw(id: Int, member: Name)
   | adjourn
@@ -41,6 +42,7 @@ pub fn Meeting.step(edit self, seq: Int, change: Change) -> Entry {
   if seq != @latest { fail Refusal.stale(@latest) }
   Outcome { floor, entry } = match change {
     :move(proposal) => @move(proposal)
+    :amend(id, start, count, proposal) => @amend(id, start, count, proposal)
     :vote(id, call) => @vote(id, call)
     :withdraw(id, member) => @withdraw(id, member)
     :adjourn => @adjourn()
@@ -51,7 +53,7 @@ pub fn Meeting.step(edit self, seq: Int, change: Change) -> Entry {
 
   @floor = floor
   @latest += 1
-  if entry is :moved(..) { @item_count += 1 }
+  if entry is :moved(..) | :proposed(..) { @item_count += 1 }
   entry
 }
 
@@ -69,11 +71,28 @@ fn Meeting.move(self, proposal: Proposal) -> Outcome {
   }
 }
 
+fn Meeting.amend(self, target: Int, start: Int, count: Size, proposal: Proposal) -> Outcome {
+  @check_exists(target)
+  voting.check_top(@floor.pending_ids(), target)
+  if @floor is :secondary(..) { fail Refusal.too_deep }
+  @check_proposal(proposal)
+
+  id = @item_count + 1
+  floor =
+    @floor.pushed(Amendment { id, mover: proposal.mover, start, count, wording: proposal.words })
+  entry = Entry.proposed(id, target, proposal.mover, proposal.seconder, pending_question(floor, id))
+  Outcome { floor, entry }
+}
+
 fn Meeting.vote(self, id: Int, call: RollCall) -> Outcome {
   @check_exists(id)
   voting.check_vote(@floor.pending_ids(), id, @roll, call)
 
-  Outcome { floor: @floor.popped(), entry: :voted(id, call.result(), call, @pending_question(id)) }
+  result = call.result()
+  Outcome {
+    floor: if result is :carried { @floor.carried() } else { @floor.popped() },
+    entry: :voted(id, result, call, pending_question(@floor, id)),
+  }
 }
 
 fn Meeting.withdraw(self, id: Int, member: Name) -> Outcome {
@@ -82,11 +101,11 @@ fn Meeting.withdraw(self, id: Int, member: Name) -> Outcome {
   if not @roll.has(member) { fail Refusal.not_member }
   if member != @floor.top_mover() { fail Refusal.not_mover }
 
-  Outcome { floor: @floor.popped(), entry: :withdrawn(id, member, @pending_question(id)) }
+  Outcome { floor: @floor.popped(), entry: :withdrawn(id, member, pending_question(@floor, id)) }
 }
 
 fn Meeting.adjourn(self) -> Outcome {
-  lapsed = @floor.pending_ids().map(id => Lapsed { id, question: @pending_question(id) })
+  lapsed = @floor.pending_ids().map(id => Lapsed { id, question: pending_question(@floor, id) })
   Outcome { floor: :adjourned, entry: :adjourned(lapsed) }
 }
 
@@ -94,8 +113,8 @@ fn Meeting.check_exists(self, id: Int) {
   if not 1 <= id <= @item_count { fail Refusal.no_item }
 }
 
-fn Meeting.pending_question(self, id: Int) -> Text {
-  @floor.question(id) else panic("the item isn't pending")
+fn pending_question(floor: Floor, id: Int) -> Text {
+  floor.question(id) else panic("the item isn't pending")
 }
 
 fn Meeting.check_proposal(self, proposal: Proposal) {

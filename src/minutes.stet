@@ -5,6 +5,7 @@ import ./voting { Result, RollCall }
 pub type Entry =
   | opened(roll: List<Name>)
   | moved(id: Int, mover: Name, seconder: Name, question: Text)
+  | proposed(id: Int, target: Int, mover: Name, seconder: Name, question: Text)
   | voted(id: Int, result: Result, call: RollCall, question: Text)
   | withdrawn(id: Int, member: Name, question: Text)
   | adjourned(lapsed: List<Lapsed>)
@@ -18,7 +19,7 @@ pub data Ending { id: Int, status: Text, question: Text }
 // Returns the items that this entry took off the stack.
 pub fn Entry.endings(self) -> List<Ending> {
   match self {
-    :opened(_) | :moved(..) => []
+    :opened(_) | :moved(..) | :proposed(..) => []
     :voted(id, result, _, question) => [Ending { id, status: result.code, question }]
     :withdrawn(id, _, question) => [Ending { id, status: "WITHDRAWN", question }]
     :adjourned(lapsed) =>
@@ -30,6 +31,8 @@ pub fn Entry.text(self) -> Text {
   match self {
     :opened(roll) => "OPENED {list_text(roll)}"
     :moved(id, mover, seconder, question) => "MOVED {id} {mover} {seconder} {question}"
+    :proposed(id, target, mover, seconder, question) =>
+      "PROPOSED {id} {target} {mover} {seconder} {question}"
     :voted(id, result, call, question) => {
       lists = "{list_text(call.ayes)} {list_text(call.noes)} {list_text(call.abstainers)}"
       "VOTED {id} {result.code} {lists} {question}"

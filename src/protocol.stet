@@ -28,6 +28,13 @@ pub fn parse(line: [u8]) -> Request {
       if arguments.size < 5 { fail Refusal.missing }
       change_request(arguments, :move(parse_proposal(arguments[2], arguments[3], arguments[4..])))
     }
+    "AMEND" => {
+      if arguments.size < 7 { fail Refusal.missing }
+      id = parse_number(arguments[2])
+      (start, count) = (parse_number(arguments[5]), parse_number(arguments[6]))
+      proposal = parse_proposal(arguments[3], arguments[4], arguments[7..])
+      change_request(arguments, :amend(id, start, count, proposal))
+    }
     "VOTE" => {
       check_count(arguments, 6)
       call = RollCall {
@@ -93,7 +100,7 @@ fn parse_proposal(mover: Str, seconder: Str, words: [Str]) -> Proposal {
   }
 }
 
-fn parse_number(field: Str) -> Int {
+fn parse_number(field: Str) -> Size {
   if field.size > 9 or (field.size > 1 and field.starts_with("0")) { fail Refusal.malformed }
   field.parse_digits(10) else fail Refusal.malformed
 }

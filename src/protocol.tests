@@ -16,6 +16,8 @@ test "fields are counted before their forms are checked" {
     ("OPEN june ann bob", "ERR MALFORMED"),
     ("MOVE june x ann bob", "ERR MISSING"),
     ("MOVE june x ann bob Buy", "ERR MALFORMED"),
+    ("AMEND june 1 1 ann bob x", "ERR MISSING"),
+    ("AMEND june 1 1 ann bob 1 x", "ERR MALFORMED"),
     ("VOTE june 1 1 - -", "ERR MISSING"),
     ("VOTE june 1 1 - - - -", "ERR MALFORMED"),
     ("VOTE june 1 1 ann,- - -", "ERR MALFORMED"),

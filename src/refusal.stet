@@ -13,12 +13,15 @@ pub type Refusal =
   | not_pending
   | amendment_pending(top: Int)
   | floor_busy
+  | too_deep
   | not_member
   | duplicate
   | not_mover
   | no_quorum
   | too_long
   | range
+  | no_change
+  | empty
   | full
 
 pub fn Refusal.code(self) -> Text {
@@ -36,12 +39,15 @@ pub fn Refusal.code(self) -> Text {
     :not_pending => "NOT_PENDING"
     :amendment_pending(top) => "AMENDMENT_PENDING {top}"
     :floor_busy => "FLOOR_BUSY"
+    :too_deep => "TOO_DEEP"
     :not_member => "NOT_MEMBER"
     :duplicate => "DUPLICATE"
     :not_mover => "NOT_MOVER"
     :no_quorum => "NO_QUORUM"
     :too_long => "TOO_LONG"
     :range => "RANGE"
+    :no_change => "NO_CHANGE"
+    :empty => "EMPTY"
     :full => "FULL"
   }
 }
