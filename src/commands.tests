@@ -1,4 +1,7 @@
+import random
 import ./helpers { expect_replies, send }
+import ./model { Model }
+import ./traffic
 
 fn roll_of(size: Size) -> Text { List.filled_by(size, i => "m{i}").join(",") }
 
@@ -204,4 +207,33 @@ test "a question is frozen when its item leaves the stack, and only a carried on
     ("SHOW june 2", `OK 2 FAILED AT 2 STRIKE 1 "two" INSERT ""six""`),
     ("SHOW june 5", `OK 5 LAPSED AT 2 STRIKE 1 "buses" INSERT "vans"`),
   ])
+}
+
+// Sends random requests to a State and to the model, and returns the replies, on which they agreed.
+fn compare_with_model(seed: u64, request_count: Size) -> List<Text> {
+  var rng = random.new(seed), state = State.new(), model = Model {}, replies = List<Text>()
+  for _ in 0..request_count {
+    request = traffic.next_request(edit rng, model)
+    reply = send(edit state, request)
+    expect (request, reply) == (request, model.reply(request))
+    expect state.meeting_names().all(name => state.meeting(name).floor.pending_ids().size <= 3)
+    replies.push(reply)
+  }
+
+  replies
+}
+
+test "replies agree with the model, and no stack holds more than three items (P4)" (seed: u64) {
+  _ = compare_with_model(seed, 200)
+}
+
+test "a long run against the model reaches every state and status, and the refusals" {
+  replies = compare_with_model(1, 10_000)
+  wanted = """
+    IDLE MAIN PRIMARY SECONDARY ADJOURNED PENDING CARRIED FAILED WITHDRAWN MISSING MALFORMED
+    UNKNOWN_COMMAND EXISTS NO_MEETING STALE NO_ITEM NO_ENTRY NOT_PENDING AMENDMENT_PENDING FLOOR_BUSY
+    TOO_DEEP NOT_MEMBER DUPLICATE NOT_MOVER NO_QUORUM TOO_LONG RANGE NO_CHANGE EMPTY LAPSED
+    """
+  unreached = wanted.words().filter(word => not replies.any(reply => reply.words().has(word)))
+  expect unreached == []
 }

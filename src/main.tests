@@ -1,6 +1,11 @@
 // These tests run the real main on a simulated network, disk and clock.
+import random
 import tasks
-import server/scenarios { close, kill, power_loss, set_disk_fault, start, wait, write_bytes }
+import server/scenarios {
+  close, kill, power_loss, send_sigterm, set_disk_fault, start, wait, write_bytes,
+}
+import ./model { Model }
+import ./traffic
 
 with scenarios
 
@@ -102,5 +107,113 @@ test "a last line with no LF is discarded" {
     expect send("a", "OPEN june ann") == ""
     close("a")
     expect ask("b", "OPEN june ann") == "OK 1"
+  })
+}
+
+test "the server agrees with the model through kills and power failures (P4, P5)" (seed: u64) {
+  scenarios.run(main, () => {
+    var rng = random.new(seed), model = Model {}
+    for run in 0..3 {
+      for _ in 0..20 {
+        request = traffic.next_request(edit rng, model)
+        expect (request, ask("run-{run}", request)) == (request, model.reply(request))
+      }
+
+      if rng.below(2) == 0 { kill() } else { power_loss() }
+      start([])
+    }
+
+    expect_state_of(model)
+  })
+}
+
+// Asks for all that the server knows of the model's meetings, and expects what the model says.
+fn expect_state_of(take model: Model) {
+  var queries: List<Text> = ["LIST"]
+  for name, meeting in model.meetings {
+    queries.push("FLOOR {name}")
+    for number in 1..=meeting.entries.size + 1 { queries.push("ENTRY {name} {number}") }
+    for id in 1..=meeting.item_count + 1 { queries.push("SHOW {name} {id}") }
+  }
+
+  replies = queries.map(query => model.reply(query))
+  expect ask("reader", queries.join("\n")).lines() == replies.map(reply => reply[..])
+}
+
+// This runs many times, each with a different fault inside `simulate`: a kill, a power failure, a
+// full disk or a failed sync, at each write and sync in turn.
+test "whatever fails, a change is whole or absent, and one that got OK is kept (P5)" {
+  scenarios.run(main, () => {
+    var model = Model {}
+    for request in [
+      "OPEN june ann,bob",
+      "MOVE june 1 ann bob Buy två buses",
+      "AMEND june 2 1 bob ann 2 1 tre",
+    ] {
+      expect ask("setup", request) == model.reply(request)
+    }
+
+    (change, probe) = each(
+      ("VOTE june 3 2 bob,ann - -", "ENTRY june 4"),
+      ("ADJOURN june 3", "ENTRY june 4"),
+      ("OPEN july cy", "ENTRY july 1"),
+    )
+    reply = simulate(() => ask("writer", change))
+
+    if ask("prober", probe) == model.reply(probe) {
+      expect reply == ""
+    } else {
+      expected = model.reply(change)
+      expect reply == expected or reply == ""
+    }
+
+    // Whichever it was, it stays so after another change and a power failure.
+    expect ask("prober", "OPEN august di") == model.reply("OPEN august di")
+    power_loss()
+    start([])
+    expect_state_of(model)
+  })
+}
+
+test "a change that can't be saved gets no reply, and can be sent again" {
+  scenarios.run(main, () => {
+    expect ask("a", "OPEN june ann,bob") == "OK 1"
+    set_disk_fault(:full)
+    reply = write_bytes("a", "MOVE june 1 ann bob Buy buses\n", 10s)
+    expect reply.bytes().is_empty() and reply.is_closed()
+    expect ask("b", "FLOOR june") == "OK 1 IDLE -"
+
+    set_disk_fault(:ok)
+    expect ask("b", "MOVE june 1 ann bob Buy buses") == "OK 2 1"
+  })
+}
+
+test "a shutdown answers a change that has begun" {
+  scenarios.run(main, () => {
+    expect ask("a", "LIST") == "OK -"
+    set_disk_fault(:slow(500ms))
+    (reply, _) = tasks.all(
+      () => ask("a", "OPEN june ann"),
+      () => {
+        wait(100ms)
+        send_sigterm()
+      },
+    )
+    expect reply == "OK 1"
+  })
+}
+
+test "a terminal may stay silent through a long debate" {
+  scenarios.run(main, () => {
+    expect ask("a", "OPEN june ann") == "OK 1"
+    wait(8h)
+    expect ask("a", "FLOOR june") == "OK 1 IDLE -"
+  })
+}
+
+test "a web page's request is dropped, along with any commands in its body" {
+  scenarios.run(main, () => {
+    expect send("browser", "POST / HTTP/1.1\r\nHost: a\r\n\r\nOPEN june ann\n") == ""
+    expect ask("a", "LIST") == "OK -"
   })
 }

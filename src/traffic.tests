@@ -1,0 +1,74 @@
+// Random requests for the model tests. Most are valid, so that meetings get somewhere.
+import random { Rng }
+import ./model { Model, ModelMeeting }
+
+pub fn next_request(edit rng: Rng, model: Model) -> Text {
+  line = well_formed_request(edit rng, model)
+  if rng.below(10) == 0 { damaged(edit rng, line) } else { line }
+}
+
+fn well_formed_request(edit rng: Rng, model: Model) -> Text {
+  // This is mostly one of the newest two meetings, and sometimes an old one that has adjourned.
+  adjourned = model.meetings.count((_, meeting) => meeting.is_adjourned)
+  name = "m{usually(edit rng, adjourned + rng.below(2))}"
+  roll = pick(edit rng, ["ann,bob,cy", "cy,di,bob,ann", "ann,bob,ann"])
+  meeting = model.meetings.get(name) else return "OPEN {name} {roll}"
+
+  top = meeting.stack.last()
+  head =
+    "{if rng.below(50) == 0 { "unopened" } else { name }} {usually(edit rng, meeting.entries.size)}"
+  id = usually(edit rng, top?.id else meeting.item_count)
+  movers = pick(edit rng, ["ann bob", "ann bob", "bob cy", "cy ann", "di bob", "ann ann"])
+  size = top?.words.size else 0
+  match rng.below(100) {
+    0 => "ADJOURN {head}"
+    1 => "OPEN {name} {roll}"
+    2 => "LIST"
+    3..=9 => "FLOOR {name}"
+    10..=19 => "SHOW {name} {rng.below(meeting.item_count + 2)}"
+    20..=24 => "ENTRY {name} {rng.below(meeting.entries.size + 2)}"
+    25..=39 => "MOVE {head} {movers} a{words(edit rng)}"
+    40..=79 => {
+      range = "{usually(edit rng, 1 + rng.below(size + 1))} {rng.below(3)}"
+      "AMEND {head} {id} {movers} {range}{words(edit rng)}"
+    }
+    80..=94 => "VOTE {head} {id} {roll_call(edit rng, meeting)}"
+    else => "WITHDRAW {head} {id} {pick(edit rng, ["ann", "bob", "di"])}"
+  }
+}
+
+fn pick(edit rng: Rng, choices: [Str]) -> Text { choices[rng.below(choices.size)] }
+
+fn usually(edit rng: Rng, right: Int) -> Int {
+  if rng.below(8) == 0 { rng.below(right + 2) } else { right }
+}
+
+// Up to two words, each after a space. With "a", two of the long one make just 4,000 bytes.
+fn words(edit rng: Rng) -> Text {
+  choices = ["a", "a", "b", "\"", "x".repeat(1_999), "é".repeat(999)].map(word => word[..])
+  List.filled_by(rng.below(3), _ => " {pick(edit rng, choices)}").join("")
+}
+
+fn roll_call(edit rng: Rng, meeting: ModelMeeting) -> Text {
+  var voters = copy meeting.roll, lists: List<List<Text>> = [[], [], [], []]
+  if rng.below(8) == 0 { voters.push(pick(edit rng, ["ann", "zed"])) }
+  rng.shuffle(edit voters)
+
+  // The fourth list is those who are absent.
+  for voter in voters { lists[[0, 0, 1, 2, 3][rng.below(5)]].push(voter) }
+  lists[..3].map(list => if list.is_empty() { "-" } else { list.join(",") }).join(" ")
+}
+
+// Drops, adds or replaces one field.
+fn damaged(edit rng: Rng, line: Str) -> Text {
+  var fields = line.split(' ').map(field => copy field)
+  at = rng.below(fields.size)
+  odd = pick(edit rng, ["", "-", "0", "01", "999999999", "1000000000", "Ann", "a,", "m0", "VOTE"])
+  match rng.below(3) {
+    0 => _ = fields.remove(at)
+    1 => fields.insert(at, odd)
+    else => fields[at] = odd
+  }
+
+  fields.join(" ")
+}
