@@ -1,0 +1,140 @@
+// Runs the built server at SPEC.md's largest sizes, on real sockets and a real disk. It starts in
+// an empty folder, with the program's path in PROGRAM and a free port in PORT.
+import exec
+import net
+import settings
+import tasks
+import server/listener
+
+fn main() {
+  server = start_server()
+  fill_server()
+  fill_meeting()
+  vote_from_many_connections()
+  _ = exec.stop(server, :kill, 10s)
+
+  restarted = start_server()
+  check_what_was_saved()
+  if exec.stop(restarted, :term, 10s) is not :exited(0) { panic("the server didn't stop cleanly") }
+}
+
+fn fill_server() {
+  roll = longest_roll()
+  expect_replies(List.filled_by(10_000, i => ("OPEN {name(i)} {roll}", "OK 1")))
+  expect_replies([("OPEN more ann", "ERR FULL")])
+}
+
+// Gives meeting 0 all 2,000 entries, each of which replaces a whole wording of 2,000 words.
+fn fill_meeting() {
+  (meeting, movers, roll) = (name(0), "{name(0)} {name(1)}", longest_roll())
+  var exchanges: List<(Text, Text)> = [
+    ("MOVE {meeting} 1 {movers} {longest_wording(0)}", "OK 2 1"),
+    ("AMEND {meeting} 2 1 {movers} 1 2000 {longest_wording(2)}", "OK 3 2"),
+  ]
+  for id in 3..=1_000 {
+    seq = 2 * id - 3
+    exchanges.push(
+      ("AMEND {meeting} {seq} 2 {movers} 1 2000 {longest_wording(id)}", "OK {seq + 1} {id}")
+    )
+    exchanges.push(
+      ("VOTE {meeting} {seq + 1} {id} {roll} - -", "OK {seq + 2} CARRIED 100 0 0 {question(id)}")
+    )
+  }
+
+  exchanges.push(("VOTE {meeting} 1999 2 {roll} - -", "ERR FULL"))
+  exchanges.push(("ADJOURN {meeting} 1999", "OK 2000"))
+  expect_replies(exchanges)
+}
+
+fn vote_from_many_connections() {
+  expect_replies([("MOVE {name(1)} 1 {name(0)} {name(1)} Buy buses", "OK 2 1")])
+  vote: Text = "VOTE {name(1)} 2 1 {longest_roll()} - -"
+  replies = tasks.map_index(100, _ => send([vote])[0])
+  accepted = replies.count(reply => reply == "OK 3 CARRIED 100 0 0 Buy buses")
+  if accepted != 1 or replies.count(reply => reply == "ERR STALE 3") != 99 {
+    panic("one vote should get OK, and the rest STALE")
+  }
+}
+
+fn check_what_was_saved() {
+  (meeting, roll) = (name(0), longest_roll())
+  var exchanges: List<(Text, Text)> = [
+    ("LIST", "OK {List.filled_by(10_000, i => name(i)).join(",")}"),
+    ("FLOOR {name(1)}", "OK 3 IDLE -"),
+    ("ENTRY {name(9_999)} 1", "OK 1 OPENED {roll}"),
+    ("ENTRY {meeting} 2000", "OK 2000 ADJOURNED 1,2"),
+    ("SHOW {meeting} 1", "OK 1 LAPSED {longest_wording(0)}"),
+  ]
+  for id in 3..=1_000 {
+    number = 2 * id - 1
+    exchanges.push(("SHOW {meeting} {id}", "OK {id} CARRIED {question(id)}"))
+    exchanges.push(
+      ("ENTRY {meeting} {number}", "OK {number} VOTED {id} CARRIED {roll} - - {question(id)}")
+    )
+  }
+
+  expect_replies(exchanges)
+}
+
+// ## The largest values
+
+fn name(number: Int) -> Text { "n{number.zero_pad(31)}" }
+
+fn longest_roll() -> Text { List.filled_by(100, i => name(i)).join(",") }
+
+// This has 2,000 words in 4,000 bytes, and is different for each id.
+fn longest_wording(id: Int) -> Text {
+  digits = id.zero_pad(4).chars.map(digit => "{digit}")
+  "{digits.join(" ")} {"a ".repeat(1_995)}aa"
+}
+
+fn question(id: Int) -> Text {
+  "AT 1 STRIKE 2000 \"{longest_wording(id - 1)}\" INSERT \"{longest_wording(id)}\""
+}
+
+// ## Talking to the server
+
+fn start_server() -> exec.Child {
+  program = Env.get("PROGRAM") else panic("PROGRAM isn't set")
+  options = exec.Start { error: :inherit, settings: [exec.EnvVar { name: "DATA", value: "saved" }] }
+  :started(server) =
+    exec.start(exec.any_program(program), options) else panic("the server didn't start")
+
+  for _ in 0..600 {
+    _ = connect() catch _ {
+      _ = tasks.sleep(50ms)
+      continue
+    }
+
+    return server
+  }
+
+  panic("the server didn't listen")
+}
+
+fn connect() -> net.Conn {
+  net.connect("127.0.0.1", settings.port("PORT") else panic("PORT isn't set"))
+}
+
+// Sends requests on a new connection, and returns their replies. It sends 2,000 at a time before it
+// reads any reply, which is more than the system's buffers hold.
+fn send(requests: [Text]) -> List<Text> {
+  socket = connect()
+  var connection = listener.wrap_outgoing(socket.id(), 60s), replies = List<Text>()
+  for batch in requests.chunks(2_000) {
+    connection.send("{batch.join("\n")}\n")
+    for _ in batch { replies.push(connection.read_line(1 << 20).utf8_lossy()) }
+  }
+
+  replies
+}
+
+fn expect_replies(exchanges: [(Text, Text)]) {
+  for i, reply in send(exchanges.map(exchange => exchange.0)) {
+    (request, expected) = exchanges[i]
+    if reply != expected {
+      Log.line("{request.first_bytes(80)} got {reply.first_bytes(80)}")
+      panic("a reply was wrong")
+    }
+  }
+}
