@@ -38,6 +38,15 @@ pub fn Meeting.open(roll: [Name]) -> Meeting {
 
 // Makes a change, and returns the entry that records it, whose number is the new `latest`.
 pub fn Meeting.step(edit self, seq: Int, change: Change) -> Entry {
+  // **P3.** A refusal leaves the meeting as it was, and anything else takes the next entry number.
+  claim if fails { identical(self, old self) }
+  claim if succeeds {
+    seq == old @latest and @latest == seq + 1 and @roll == old @roll
+  }
+
+  // A vote's entry has the roll call that was sent, and the question as it stood before the vote.
+  claim if succeeds and change is :vote(id, call) { records_vote(result, old self, id, call) }
+
   if @floor is :adjourned { fail Refusal.adjourned }
   if seq != @latest { fail Refusal.stale(@latest) }
   Outcome { floor, entry } = match change {
@@ -55,6 +64,14 @@ pub fn Meeting.step(edit self, seq: Int, change: Change) -> Entry {
   @latest += 1
   if entry is :moved(..) | :proposed(..) { @item_count += 1 }
   entry
+}
+
+pub spec fn records_vote(entry: Entry, before: Meeting, id: Int, call: RollCall) -> Bool {
+  entry is :voted(voted_id, outcome, voted_call, question)
+    and voted_id == id
+    and voted_call == call
+    and (outcome is :carried) == (call.ayes.size > call.noes.size)
+    and before.floor.question(id) == some(question)
 }
 
 // What a change would do. Each function below works one out, or refuses, and edits nothing.

@@ -1,7 +1,7 @@
 // The stored data. It's on disk, since the limits allow far more than fits in memory.
 import server/saved_state
 import server/store
-import ./meeting { Change, Meeting }
+import ./meeting { Change, Meeting, records_vote }
 import ./minutes { Ending, Entry }
 import ./names { Name }
 import ./refusal { Refusal }
@@ -53,6 +53,26 @@ pub fn State.open(edit self, name: Name, roll: [Name]) -> Entry {
 
 // Makes any change but OPEN, and returns the entry that it added.
 pub fn State.step(edit self, name: Name, seq: Int, change: Change) -> Entry {
+  // **P3.** A refusal changes nothing. Otherwise the minutes are the old ones plus this one entry.
+  claim if fails { identical(self, old self) }
+  claim if succeeds {
+    (old @minutes).row((name, seq + 1)) is none
+      and @minutes.row((name, seq + 1)) == some(result)
+      and @minutes.differs_only_at(old @minutes, (name, seq + 1))
+  }
+
+  // The change was made at the meeting's latest entry, and no other meeting is touched.
+  claim if succeeds {
+    (old @meetings).row(name)?.latest == some(seq)
+      and @meetings.row(name)?.latest == some(seq + 1)
+      and @meetings.differs_only_at(old @meetings, name)
+  }
+
+  // A vote's entry holds the question as it stood in the stored meeting.
+  claim if succeeds and change is :vote(id, call) {
+    (old @meetings).row(name) is some(before) and records_vote(result, before, id, call)
+  }
+
   var meeting = @meeting(name)
   entry = meeting.step(seq, change)
   @minutes.insert((name, meeting.latest), entry)
