@@ -15,6 +15,30 @@ pub type Floor =
   | secondary(Motion, Amendment, Amendment)
   | adjourned
 
+// Ids rise up the stack, and each amendment's range is within its target. The main motion has
+// words, and still will whichever of the amendments carry. Meeting claims this of every floor that
+// it holds.
+pub fn Floor.is_sound(self, newest_id: Int) -> Bool {
+  match self {
+    :idle | :adjourned => true
+    :main(motion) => motion.id <= newest_id and motion.wording.size > 0
+    :primary(motion, primary) => motion.id < primary.id <= newest_id and primary.suits(motion)
+    :secondary(motion, primary, secondary) => motion.id < primary.id < secondary.id <= newest_id
+      and primary.suits(motion)
+      and secondary.fits(primary.wording)
+      and motion.wording.size + primary.growth() + secondary.growth() > 0
+  }
+}
+
+fn Amendment.suits(self, motion: Motion) -> Bool {
+  @fits(motion.wording) and motion.wording.size > 0 and motion.wording.size + @growth() > 0
+}
+
+fn Amendment.fits(self, target: [Text]) -> Bool { 1 <= @start <= target.size + 1 - @count }
+
+// How many words longer this would make its target.
+fn Amendment.growth(self) -> Int { @wording.size - @count }
+
 // ## Reading the floor
 
 pub fn Floor.state_name(self) -> Str {
@@ -34,6 +58,13 @@ pub fn Floor.pending_ids(self) -> List<Int> {
     :main(motion) => [motion.id]
     :primary(motion, primary) => [motion.id, primary.id]
     :secondary(motion, primary, secondary) => [motion.id, primary.id, secondary.id]
+  }
+}
+
+pub spec fn Floor.motion(self) -> Motion? {
+  match self {
+    :idle | :adjourned => none
+    :main(motion) | :primary(motion, _) | :secondary(motion, _, _) => motion
   }
 }
 

@@ -4,7 +4,7 @@ import ./floor { Amendment, Floor, Motion }
 import ./minutes { Entry, Lapsed }
 import ./names { Name }
 import ./refusal { Refusal }
-import ./voting { RollCall }
+import ./voting { RollCall, is_quorum }
 import ./wording
 
 const max_roll_size = 100
@@ -12,13 +12,14 @@ const max_entries = 2_000
 
 // Any change but OPEN.
 pub type Change =
-  | move(Proposal)
+  | move(MainProposal)
   | amend(id: Int, start: Int, count: Size, proposal: Proposal)
   | vote(id: Int, call: RollCall)
   | withdraw(id: Int, member: Name)
   | adjourn
 
 pub data Proposal { mover: Name, seconder: Name, words: List<Text> }
+pub type MainProposal = Proposal where it.words.size > 0
 
 // All that the rules need to know of a meeting. The entries themselves are in state.stet.
 pub type Meeting {
@@ -27,6 +28,11 @@ pub type Meeting {
   pub readonly item_count: Int = 0,
   pub readonly floor: Floor = :idle,
 }
+  claim @floor.is_sound(@item_count)
+
+  // There's always room to adjourn.
+  claim 0 <= @item_count < @latest <= max_entries
+  claim @latest < max_entries or @floor is :adjourned
 
 pub Meeting is store.Row
 
@@ -46,6 +52,34 @@ pub fn Meeting.step(edit self, seq: Int, change: Change) -> Entry {
 
   // A vote's entry has the roll call that was sent, and the question as it stood before the vote.
   claim if succeeds and change is :vote(id, call) { records_vote(result, old self, id, call) }
+
+  // Nobody votes on a motion, or on an amendment, while an amendment to it is pending.
+  claim if succeeds and change is :vote(id, _) {
+    match old @floor {
+      :primary(motion, _) => id != motion.id
+      :secondary(motion, primary, _) => id != motion.id and id != primary.id
+      :idle | :main(_) | :adjourned => true
+    }
+  }
+
+  // No vote counts without a quorum of this meeting's roll, or with a stranger or a repeat in it.
+  claim if succeeds and result is :voted(_, _, call, _) { is_quorum(call, @roll) }
+
+  // A pending motion's words change only when a primary amendment carries, and just as that said.
+  claim if succeeds and (old @floor).motion() is some(before) and @floor.motion() is some(after) {
+    if result is :voted(_, :carried, ..) and old @floor is :primary(_, amendment) {
+      after.wording
+        == before.wording[..amendment.start - 1]
+          + amendment.wording
+          + before.wording[amendment.start - 1 + amendment.count..]
+    } else {
+      after.wording == before.wording
+    }
+  }
+
+  // An open meeting can always be adjourned, and an adjourned one never changes.
+  claim if old @floor is :adjourned { fails }
+  claim if old @floor is not :adjourned and seq == old @latest and change is :adjourn { succeeds }
 
   if @floor is :adjourned { fail Refusal.adjourned }
   if seq != @latest { fail Refusal.stale(@latest) }
@@ -77,7 +111,7 @@ pub spec fn records_vote(entry: Entry, before: Meeting, id: Int, call: RollCall)
 // What a change would do. Each function below works one out, or refuses, and edits nothing.
 data Outcome { floor: Floor, entry: Entry }
 
-fn Meeting.move(self, proposal: Proposal) -> Outcome {
+fn Meeting.move(self, proposal: MainProposal) -> Outcome {
   if @floor is not :idle { fail Refusal.floor_busy }
   @check_proposal(proposal)
 

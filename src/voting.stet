@@ -11,20 +11,22 @@ pub table Result | code: Str {
 
 // The vote gate. `pending` is the stack of ids, with its top last.
 pub fn check_vote(pending: [Int], id: Int, roll: [Name], call: RollCall) {
-  // **P1.** A vote is allowed exactly when it's on the top item, every name is on the roll, none
-  // repeats, and more than half of the roll is listed.
-  spec listed = call.ayes + call.noes + call.abstainers
-  claim succeeds
-    == (pending.last() == some(id)
-      and (every name in listed { roll.has(name) })
-      and listed.all_distinct(name => name)
-      and 2 * listed.size > roll.size)
+  // **P1.** A vote is allowed exactly when it's on the top item and has a quorum of members.
+  claim succeeds == (pending.last() == some(id) and is_quorum(call, roll))
 
   check_top(pending, id)
   present = call.ayes + call.noes + call.abstainers
   if not present.all(name => roll.has(name)) { fail Refusal.not_member }
   if names.has_repeat(present) { fail Refusal.duplicate }
   if 2 * present.size <= roll.size { fail Refusal.no_quorum }
+}
+
+// Every listed name is on the roll, none repeats, and more than half of the roll is listed.
+pub spec fn is_quorum(call: RollCall, roll: [Name]) -> Bool {
+  listed = call.ayes + call.noes + call.abstainers
+  (every name in listed { roll.has(name) })
+    and listed.all_distinct(name => name)
+    and 2 * listed.size > roll.size
 }
 
 // Only the top item can be amended, voted on or withdrawn.
