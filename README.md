@@ -34,9 +34,10 @@ store keeps 50 to 350 MB of the disk in reserve, besides the data.
 These are about calls that return, and take the store's tables on trust.
 
 ## What's only tested or checked
-- Parsing, the order of refusals, R7's trial, the limits on sizes, how a secondary amendment is
-  applied, and how questions, entries and replies are spelled are only tested. So is that valid
-  changes other than ADJOURN are accepted. The tests include random requests against a model (P4).
+- Parsing, the order of refusals, the rest of R7's trial, the limits on sizes, applying a secondary
+  amendment, working out an item's question from its words (R8), and the text of entries and replies
+  are only tested. So is that valid changes other than ADJOURN are accepted. The tests include random
+  requests against a model (P4).
 - Surviving kills, power failures and disk faults (P5) and simultaneous votes (P6) are tested in
   simulation. test/run.stet also tries a kill and 100 voters on the built server, with 10,000
   meetings and one meeting that's full of the largest entries.
