@@ -1,5 +1,6 @@
 // The stack of pending items (R3), how amendments apply (R6 and R7), and their questions (R8).
 import ./names { Name }
+import ./procedure { is_question, stack }
 import ./refusal { Refusal }
 import ./wording
 
@@ -78,6 +79,12 @@ pub fn Floor.top_mover(self) -> Name {
 
 // Returns an item's question as it stands now, or none if the item isn't pending.
 pub fn Floor.question(self, id: Int) -> Text? {
+  claim if stack(self).find_where(item => item.id == id) is some(at) {
+    result is some(text) and is_question(text, stack(self), at)
+  } else {
+    result is none
+  }
+
   match self {
     :main(motion) | :primary(motion, _) | :secondary(motion, _, _) if id == motion.id =>
       motion.question()

@@ -3,6 +3,7 @@ import server/store
 import ./floor { Amendment, Floor, Motion }
 import ./minutes { Entry, Lapsed }
 import ./names { Name }
+import ./procedure { is_question, stack }
 import ./refusal { Refusal }
 import ./voting { RollCall, is_quorum }
 import ./wording
@@ -101,11 +102,13 @@ pub fn Meeting.step(edit self, seq: Int, change: Change) -> Entry {
 }
 
 pub spec fn records_vote(entry: Entry, before: Meeting, id: Int, call: RollCall) -> Bool {
+  items = stack(before.floor)
   entry is :voted(voted_id, outcome, voted_call, question)
     and voted_id == id
     and voted_call == call
     and (outcome is :carried) == (call.ayes.size > call.noes.size)
-    and before.floor.question(id) == some(question)
+    and items.last()?.id == some(id)
+    and is_question(question, items, items.size - 1)
 }
 
 // What a change would do. Each function below works one out, or refuses, and edits nothing.
