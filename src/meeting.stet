@@ -3,7 +3,7 @@ import server/store
 import ./floor { Amendment, Floor, Motion }
 import ./minutes { Entry, Lapsed }
 import ./names { Name }
-import ./procedure { is_question, stack }
+import ./procedure { is_edit_as_asked, records_vote, stack }
 import ./refusal { Refusal }
 import ./voting { RollCall, is_quorum }
 import ./wording
@@ -51,8 +51,19 @@ pub fn Meeting.step(edit self, seq: Int, change: Change) -> Entry {
     seq == old @latest and @latest == seq + 1 and @roll == old @roll
   }
 
-  // A vote's entry has the roll call that was sent, and the question as it stood before the vote.
-  claim if succeeds and change is :vote(id, call) { records_vote(result, old self, id, call) }
+  // A vote is recorded and settled as R8 and R10 say.
+  claim if succeeds and change is :vote(id, call) { records_vote(old self, id, call, self, result) }
+
+  // When an amendment carries, its target changes by just what the minutes say was voted.
+  claim if succeeds
+      and result is :voted(_, :carried, _, question)
+      and stack(@floor).last() is some(target) {
+    is_edit_as_asked(question, stack(old @floor)[stack(@floor).size - 1].words, target.words)
+  } by {
+    if succeeds and result is :voted(_, _, _, question) {
+      procedure.question_tells_the_edit(question, stack(old @floor))
+    }
+  }
 
   // Nobody votes on a motion, or on an amendment, while an amendment to it is pending.
   claim if succeeds and change is :vote(id, _) {
@@ -99,16 +110,6 @@ pub fn Meeting.step(edit self, seq: Int, change: Change) -> Entry {
   @latest += 1
   if entry is :moved(..) | :proposed(..) { @item_count += 1 }
   entry
-}
-
-pub spec fn records_vote(entry: Entry, before: Meeting, id: Int, call: RollCall) -> Bool {
-  items = stack(before.floor)
-  entry is :voted(voted_id, outcome, voted_call, question)
-    and voted_id == id
-    and voted_call == call
-    and (outcome is :carried) == (call.ayes.size > call.noes.size)
-    and items.last()?.id == some(id)
-    and is_question(question, items, items.size - 1)
 }
 
 // What a change would do. Each function below works one out, or refuses, and edits nothing.

@@ -1,7 +1,10 @@
 // SPEC.md's rules, restated for the claims to use. They see the floor as a plain stack, and call
 // none of the server's code, so that a slip there can't change them too.
 import ./floor { Amendment, Floor, Motion }
+import ./meeting { Meeting }
+import ./minutes { Entry }
 import ./names { Name }
+import ./voting { RollCall }
 
 // ## The stack (R3)
 
@@ -31,10 +34,24 @@ spec fn amendment_item(amendment: Amendment) -> Item {
   Item { id, mover, start, count, words: wording }
 }
 
-// ## Ranges (R6)
+spec fn popped(items: [Item]) -> [Item] { items[..max(items.size - 1, 0)] }
+
+// ## Applying an amendment (R6)
 
 spec fn Item.is_in_range(self, target: [Text]) -> Bool {
   @start >= 1 and @count >= 0 and @start + @count <= target.size + 1
+}
+
+spec fn Item.applied_to(self, target: [Text]) -> [Text] {
+  if not @is_in_range(target) { return target }
+  target[..@start - 1] + @words + target[@start - 1 + @count..]
+}
+
+// Pops the top item, and applies it to the one below, of which only the words change.
+spec fn carried(items: [Item]) -> [Item] {
+  if items.size < 2 { return [] }
+  (target, top) = (items[items.size - 2], items[items.size - 1])
+  items[..items.size - 2] + [Item { ..target, words: top.applied_to(target.words) }]
 }
 
 // ## Questions (R8)
@@ -56,3 +73,65 @@ spec fn amendment_question(start: Int, struck: [Text], inserted: [Text]) -> [u8]
 }
 
 spec fn quoted(words: [Text]) -> [u8] { `"` + words.join(" ") + `"` }
+
+// ## What an accepted change does
+
+// R10. The entry has the roll call that was sent, and the question as it stood before the vote.
+// Just that item is popped, and it's applied to its target only if it carried.
+pub spec fn records_vote(
+  before: Meeting,
+  id: Int,
+  call: RollCall,
+  after: Meeting,
+  entry: Entry,
+) -> Bool {
+  items = stack(before.floor)
+  is_carried = call.ayes.size > call.noes.size
+  entry is :voted(voted_id, outcome, voted_call, question)
+    and voted_id == id
+    and voted_call == call
+    and (outcome is :carried) == is_carried
+    and items.last()?.id == some(id)
+    and is_question(question, items, items.size - 1)
+    and stack(after.floor) == if is_carried { carried(items) } else { popped(items) }
+}
+
+// ## Harms
+
+// Whether the two wordings differ by just what this question says. It doesn't look at the
+// amendment.
+pub spec fn is_edit_as_asked(question: [u8], before: [Text], after: [Text]) -> Bool {
+  any head in 0..=min(before.size, after.size) {
+    any tail in 0..=min(before.size, after.size) - head {
+      is_edit_between(question, before, after, head, tail)
+    }
+  }
+}
+
+// The same, where the first `head` words and the last `tail` words are the ones that are kept.
+spec fn is_edit_between(
+  question: [u8],
+  before: [Text],
+  after: [Text],
+  head: Int,
+  tail: Int,
+) -> Bool {
+  if head < 0 or tail < 0 or head + tail > min(before.size, after.size) { return false }
+  (struck, inserted) = (before[head..before.size - tail], after[head..after.size - tail])
+  after == before[..head] + inserted + before[before.size - tail..]
+    and question == amendment_question(head + 1, struck, inserted)
+}
+
+pub proof fn question_tells_the_edit(question: [u8], items: [Item]) {
+  claim if items.size >= 2 and is_question(question, items, items.size - 1) {
+    is_edit_as_asked(question, items[items.size - 2].words, carried(items)[items.size - 2].words)
+  }
+
+  if items.size >= 2 and is_question(question, items, items.size - 1) {
+    (target, top) = (items[items.size - 2].words, items[items.size - 1])
+    tail = target.size + 1 - top.start - top.count
+    after = top.applied_to(target)
+    prove after[top.start - 1..after.size - tail] == top.words
+    prove is_edit_between(question, target, after, top.start - 1, tail)
+  }
+}

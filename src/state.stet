@@ -1,9 +1,10 @@
 // The stored data. It's on disk, since the limits allow far more than fits in memory.
 import server/saved_state
 import server/store
-import ./meeting { Change, Meeting, records_vote }
+import ./meeting { Change, Meeting }
 import ./minutes { Ending, Entry }
 import ./names { Name }
+import ./procedure { records_vote }
 import ./refusal { Refusal }
 
 const max_meetings = 10_000
@@ -70,7 +71,9 @@ pub fn State.step(edit self, name: Name, seq: Int, change: Change) -> Entry {
 
   // A vote's entry holds the question as it stood in the stored meeting.
   claim if succeeds and change is :vote(id, call) {
-    (old @meetings).row(name) is some(before) and records_vote(result, before, id, call)
+    (old @meetings).row(name) is some(before)
+      and @meetings.row(name) is some(after)
+      and records_vote(before, id, call, after, result)
   }
 
   var meeting = @meeting(name)
