@@ -3,7 +3,7 @@ import server/store
 import ./floor { Amendment, Floor, Motion }
 import ./minutes { Entry, Lapsed }
 import ./names { Name }
-import ./procedure { is_edit_as_asked, records_vote, stack }
+import ./procedure { is_edit_as_asked, is_step, stack }
 import ./refusal { Refusal }
 import ./voting { RollCall, is_quorum }
 import ./wording
@@ -51,8 +51,8 @@ pub fn Meeting.step(edit self, seq: Int, change: Change) -> Entry {
     seq == old @latest and @latest == seq + 1 and @roll == old @roll
   }
 
-  // A vote is recorded and settled as R8 and R10 say.
-  claim if succeeds and change is :vote(id, call) { records_vote(old self, id, call, self, result) }
+  // Each change does to the stack just what SPEC.md says, and its entry is a true record of that.
+  claim if succeeds { is_step(old self, change, self, result) }
 
   // When an amendment carries, its target changes by just what the minutes say was voted.
   claim if succeeds
@@ -76,6 +76,17 @@ pub fn Meeting.step(edit self, seq: Int, change: Change) -> Entry {
 
   // No vote counts without a quorum of this meeting's roll, or with a stranger or a repeat in it.
   claim if succeeds and result is :voted(_, _, call, _) { is_quorum(call, @roll) }
+
+  // Only its mover withdraws an item (R11).
+  claim if succeeds and result is :withdrawn(id, member, _) {
+    any item in stack(old @floor) { item.id == id and item.mover == member }
+  }
+
+  // Whatever comes before the meeting was moved and seconded by two of its members (R4).
+  claim if succeeds
+      and result is :moved(_, mover, seconder, _) | :proposed(_, _, mover, seconder, _) {
+    mover != seconder and @roll.has(mover) and @roll.has(seconder)
+  }
 
   // A pending motion's words change only when a primary amendment carries, and just as that said.
   claim if succeeds and (old @floor).motion() is some(before) and @floor.motion() is some(after) {

@@ -1,7 +1,7 @@
 // SPEC.md's rules, restated for the claims to use. They see the floor as a plain stack, and call
 // none of the server's code, so that a slip there can't change them too.
 import ./floor { Amendment, Floor, Motion }
-import ./meeting { Meeting }
+import ./meeting { Change, Meeting, Proposal }
 import ./minutes { Entry }
 import ./names { Name }
 import ./voting { RollCall }
@@ -33,6 +33,8 @@ spec fn amendment_item(amendment: Amendment) -> Item {
   Amendment { id, mover, start, count, wording } = amendment
   Item { id, mover, start, count, words: wording }
 }
+
+spec fn is_top(id: Int, items: [Item]) -> Bool { items.last()?.id == some(id) }
 
 spec fn popped(items: [Item]) -> [Item] { items[..max(items.size - 1, 0)] }
 
@@ -76,24 +78,74 @@ spec fn quoted(words: [Text]) -> [u8] { `"` + words.join(" ") + `"` }
 
 // ## What an accepted change does
 
+// Whether this change turns `before` into `after`, and `entry` is its true record. This leaves no
+// choice in any part of either.
+pub spec fn is_step(before: Meeting, change: Change, after: Meeting, entry: Entry) -> Bool {
+  (was, now) = (stack(before.floor), stack(after.floor))
+  new_id = before.item_count + 1
+  is_recorded = match change {
+    :move(proposal) => records_move(new_id, proposal, now, entry)
+    :amend(id, start, count, proposal) => {
+      item = Item { id: new_id, mover: proposal.mover, start, count, words: proposal.words }
+      now == was + [item] and records_amendment(id, proposal, now, entry)
+    }
+    :vote(id, call) => records_vote(was, id, call, now, entry)
+    :withdraw(id, member) => records_withdrawal(was, id, member, now, entry)
+    :adjourn => records_adjournment(was, entry)
+  }
+
+  is_recorded
+    and after.roll == before.roll
+    and after.latest == before.latest + 1
+    and after.item_count
+      == (if change is :move(_) | :amend(..) { new_id } else { before.item_count })
+    and (after.floor is :adjourned) == (change is :adjourn)
+}
+
+// R4. The new motion is alone on the floor, with the words that were sent.
+spec fn records_move(new_id: Int, proposal: Proposal, now: [Item], entry: Entry) -> Bool {
+  now == [Item { id: new_id, mover: proposal.mover, start: 0, count: 0, words: proposal.words }]
+    and entry is :moved(id, mover, seconder, question)
+    and (id, mover, seconder) == (new_id, proposal.mover, proposal.seconder)
+    and is_question(question, now, 0)
+}
+
+// R5. The entry names the new amendment, and the item below it as its target.
+spec fn records_amendment(id: Int, proposal: Proposal, now: [Item], entry: Entry) -> Bool {
+  entry is :proposed(new_id, target, mover, seconder, question)
+    and (target, mover, seconder) == (id, proposal.mover, proposal.seconder)
+    and is_top(new_id, now)
+    and is_top(target, popped(now))
+    and is_question(question, now, now.size - 1)
+}
+
 // R10. The entry has the roll call that was sent, and the question as it stood before the vote.
 // Just that item is popped, and it's applied to its target only if it carried.
-pub spec fn records_vote(
-  before: Meeting,
-  id: Int,
-  call: RollCall,
-  after: Meeting,
-  entry: Entry,
-) -> Bool {
-  items = stack(before.floor)
+spec fn records_vote(was: [Item], id: Int, call: RollCall, now: [Item], entry: Entry) -> Bool {
   is_carried = call.ayes.size > call.noes.size
   entry is :voted(voted_id, outcome, voted_call, question)
     and voted_id == id
     and voted_call == call
     and (outcome is :carried) == is_carried
-    and items.last()?.id == some(id)
-    and is_question(question, items, items.size - 1)
-    and stack(after.floor) == if is_carried { carried(items) } else { popped(items) }
+    and is_top(id, was)
+    and is_question(question, was, was.size - 1)
+    and now == if is_carried { carried(was) } else { popped(was) }
+}
+
+// R11. Just that item is popped, and no wording changes.
+spec fn records_withdrawal(was: [Item], id: Int, member: Name, now: [Item], entry: Entry) -> Bool {
+  entry is :withdrawn(withdrawn_id, withdrawer, question)
+    and (withdrawn_id, withdrawer) == (id, member)
+    and is_top(id, was)
+    and is_question(question, was, was.size - 1)
+    and now == popped(was)
+}
+
+// R12. Every pending item lapses, with its question as it stood.
+spec fn records_adjournment(was: [Item], entry: Entry) -> Bool {
+  entry is :adjourned(lapsed) and lapsed.size == was.size and every at, item in lapsed {
+    item.id == was[at].id and is_question(item.question, was, at)
+  }
 }
 
 // ## Harms

@@ -4,7 +4,7 @@ import server/store
 import ./meeting { Change, Meeting }
 import ./minutes { Ending, Entry }
 import ./names { Name }
-import ./procedure { records_vote }
+import ./procedure { is_step }
 import ./refusal { Refusal }
 
 const max_meetings = 10_000
@@ -69,11 +69,11 @@ pub fn State.step(edit self, name: Name, seq: Int, change: Change) -> Entry {
       and @meetings.differs_only_at(old @meetings, name)
   }
 
-  // A vote's entry holds the question as it stood in the stored meeting.
-  claim if succeeds and change is :vote(id, call) {
+  // The meeting that's stored and the entry are the ones that SPEC.md's rules give.
+  claim if succeeds {
     (old @meetings).row(name) is some(before)
       and @meetings.row(name) is some(after)
-      and records_vote(before, id, call, after, result)
+      and is_step(before, change, after, result)
   }
 
   var meeting = @meeting(name)
