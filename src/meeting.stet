@@ -3,7 +3,7 @@ import server/store
 import ./floor { Amendment, Floor, Motion }
 import ./minutes { Entry, Lapsed }
 import ./names { Name }
-import ./procedure { is_edit_as_asked, is_step, stack }
+import ./procedure { is_edit_as_asked, is_step, refusal_of, stack }
 import ./refusal { Refusal }
 import ./voting { RollCall, is_quorum }
 import ./wording
@@ -50,6 +50,10 @@ pub fn Meeting.step(edit self, seq: Int, change: Change) -> Entry {
   claim if succeeds {
     seq == old @latest and @latest == seq + 1 and @roll == old @roll
   }
+
+  // A change is refused just when SPEC.md says, and with the first code that applies.
+  claim if refusal_of(old self, seq, change) is some(refusal) { fails refusal } else { succeeds }
+  claim never panics
 
   // Each change does to the stack just what SPEC.md says, and its entry is a true record of that.
   claim if succeeds { is_step(old self, change, self, result) }

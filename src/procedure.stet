@@ -4,6 +4,7 @@ import ./floor { Amendment, Floor, Motion }
 import ./meeting { Change, Meeting, Proposal }
 import ./minutes { Entry }
 import ./names { Name }
+import ./refusal { Refusal }
 import ./voting { RollCall }
 
 // ## The stack (R3)
@@ -75,6 +76,79 @@ spec fn amendment_question(start: Int, struck: [Text], inserted: [Text]) -> [u8]
 }
 
 spec fn quoted(words: [Text]) -> [u8] { `"` + words.join(" ") + `"` }
+
+// ## When a change is refused
+
+// The first of SPEC.md's failures 8 to 20 that applies, or none if the change has to be accepted.
+pub spec fn refusal_of(meeting: Meeting, seq: Int, change: Change) -> Refusal? {
+  if meeting.floor is :adjourned { return :adjourned }
+  if seq != meeting.latest { return :stale(meeting.latest) }
+
+  (items, roll) = (stack(meeting.floor), meeting.roll)
+  if change is :amend(id, ..) | :vote(id, _) | :withdraw(id, _) {
+    if id < 1 or id > meeting.item_count { return :no_item }
+    if not (any item in items { item.id == id }) { return :not_pending }
+    if meeting.floor is :primary(_, top) | :secondary(_, _, top) and top.id != id {
+      return :amendment_pending(top.id)
+    }
+  }
+
+  refusal = match change {
+    :move(_) if items.size > 0 => return :floor_busy
+    :move(proposal) => proposal_refusal(proposal, roll)
+    :amend(..) if items.size == 3 => return :too_deep
+    :amend(_, start, count, proposal) => {
+      item = Item { id: 0, mover: proposal.mover, start, count, words: proposal.words }
+      proposal_refusal(proposal, roll) else trial_refusal(items + [item])
+    }
+    :vote(_, call) => roll_call_refusal(call, roll)
+    :withdraw(_, member) => withdrawal_refusal(member, roll, items)
+    :adjourn => return none
+  }
+
+  if refusal is none and meeting.latest + 1 >= 2_000 { :full } else { refusal }
+}
+
+spec fn proposal_refusal(proposal: Proposal, roll: [Name]) -> Refusal? {
+  if not (roll.has(proposal.mover) and roll.has(proposal.seconder)) { return :not_member }
+  if proposal.mover == proposal.seconder { return :duplicate }
+  if is_within_limit(proposal.words) { none } else { :too_long }
+}
+
+// R7. The new amendment is on top of `items`.
+spec fn trial_refusal(items: [Item]) -> Refusal? {
+  if items.size == 3 {
+    top_refusal(items) else top_refusal(carried(items))
+  } else {
+    top_refusal(items)
+  }
+}
+
+// One step of the trial, which applies the top item to the one below it.
+spec fn top_refusal(items: [Item]) -> Refusal? {
+  if items.size < 2 { return none }
+  (target, top) = (items[items.size - 2].words, items[items.size - 1])
+  if not top.is_in_range(target) { return :range }
+
+  words = top.applied_to(target)
+  if words == target { return :no_change }
+  if items.size == 2 and words.size == 0 { return :empty }
+  if is_within_limit(words) { none } else { :too_long }
+}
+
+spec fn roll_call_refusal(call: RollCall, roll: [Name]) -> Refusal? {
+  listed = call.ayes + call.noes + call.abstainers
+  if any name in listed { not roll.has(name) } { return :not_member }
+  if not listed.all_distinct(name => name) { return :duplicate }
+  if 2 * listed.size > roll.size { none } else { :no_quorum }
+}
+
+spec fn withdrawal_refusal(member: Name, roll: [Name], items: [Item]) -> Refusal? {
+  if not roll.has(member) { return :not_member }
+  if items.last()?.mover == some(member) { none } else { :not_mover }
+}
+
+pub spec fn is_within_limit(words: [Text]) -> Bool { words.join(" ").size <= 4_000 }
 
 // ## What an accepted change does
 

@@ -4,7 +4,7 @@ import server/store
 import ./meeting { Change, Meeting }
 import ./minutes { Ending, Entry }
 import ./names { Name }
-import ./procedure { is_step }
+import ./procedure { is_step, refusal_of }
 import ./refusal { Refusal }
 
 const max_meetings = 10_000
@@ -67,6 +67,16 @@ pub fn State.step(edit self, name: Name, seq: Int, change: Change) -> Entry {
     (old @meetings).row(name)?.latest == some(seq)
       and @meetings.row(name)?.latest == some(seq + 1)
       and @meetings.differs_only_at(old @meetings, name)
+  }
+
+  // It's refused just when SPEC.md says, going by the stored meeting.
+  claim match (old @meetings).row(name) {
+    none => fails :no_meeting
+    some(before) => if refusal_of(before, seq, change) is some(refusal) {
+      fails refusal
+    } else {
+      succeeds
+    }
   }
 
   // The meeting that's stored and the entry are the ones that SPEC.md's rules give.

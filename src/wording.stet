@@ -1,4 +1,5 @@
 // An item's wording, which is a list of words (R6).
+import ./procedure { is_within_limit }
 import ./refusal { Refusal }
 
 const max_bytes = 4_000
@@ -21,5 +22,18 @@ pub fn splice(target: [Text], start: Int, count: Size, inserted: [Text]) -> List
 
 // Refuses a wording that's over the limit, which counts the spaces between its words.
 pub fn check_length(words: [Text]) {
-  if words.sum(word => word.size) + words.size - 1 > max_bytes { fail Refusal.too_long }
+  claim if is_within_limit(words) { succeeds } else { fails :too_long }
+
+  proof joined_size(words)
+  var size = -1  // There's no space before the first word.
+  for done, word in words {
+    invariant size == words[..done].sum(each => each.size) + done - 1 and size <= max_bytes
+
+    size += 1 + word.size
+    if size > max_bytes { fail Refusal.too_long }
+  }
+}
+
+proof fn joined_size(words: [Text]) {
+  claim words.join(" ").size == max(words.sum(word => word.size) + words.size - 1, 0)
 }
