@@ -41,6 +41,45 @@ pub fn State.new() -> State { State {} }
 
 // Creates a meeting, and returns its first entry.
 pub fn State.open(edit self, name: Name, roll: [Name]) -> Entry {
+  // It's refused just when SPEC.md says, and then changes nothing.
+  claim if (old @meetings).row(name) is not none {
+    fails :exists
+  } else if not roll.all_distinct(member => member) {
+    fails :duplicate
+  } else if roll.size > 100 or (old @names).count_in(:all) >= 10_000 {
+    fails :full
+  } else {
+    succeeds
+  }
+
+  claim if fails { identical(self, old self) }
+
+  // The new meeting is idle, and has the roll that was sent. So does its first entry.
+  claim if succeeds {
+    @meetings.row(name) is some(opened)
+      and opened.roll == roll
+      and opened.latest == 1
+      and opened.item_count == 0
+      and opened.floor is :idle
+  }
+
+  claim if succeeds {
+    result is :opened(listed) and listed == roll and @minutes.row((name, 1)) == some(result)
+  }
+
+  // It's listed last, and the other meetings and their minutes are left alone (R1).
+  claim if succeeds {
+    @names.row(@names.count_in(:all)) == some(name)
+      and (old @names).row(@names.count_in(:all)) is none
+      and @names.differs_only_at(old @names, @names.count_in(:all))
+  }
+
+  claim if succeeds {
+    @meetings.differs_only_at(old @meetings, name)
+      and (old @minutes).row((name, 1)) is none
+      and @minutes.differs_only_at(old @minutes, (name, 1))
+  }
+
   if @meetings.has(name) { fail Refusal.exists }
   meeting = Meeting.open(roll)
   if @names.size() >= max_meetings { fail Refusal.full }
@@ -67,6 +106,7 @@ pub fn State.step(edit self, name: Name, seq: Int, change: Change) -> Entry {
     (old @meetings).row(name)?.latest == some(seq)
       and @meetings.row(name)?.latest == some(seq + 1)
       and @meetings.differs_only_at(old @meetings, name)
+      and identical(@names, old @names)
   }
 
   // It's refused just when SPEC.md says, going by the stored meeting.
