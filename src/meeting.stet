@@ -3,7 +3,7 @@ import server/store
 import ./floor { Amendment, Floor, Motion }
 import ./minutes { Entry, Lapsed }
 import ./names { Name }
-import ./procedure { is_edit_as_asked, is_step, refusal_of, stack }
+import ./procedure { is_edit_as_asked, is_step, refusal_of, stack, stays_within_limit }
 import ./refusal { Refusal }
 import ./voting { RollCall, is_quorum }
 import ./wording
@@ -103,6 +103,9 @@ pub fn Meeting.step(edit self, seq: Int, change: Change) -> Entry {
       after.wording == before.wording
     }
   }
+
+  // No wording ever passes 4,000 bytes, even when an amendment is applied.
+  claim if stays_within_limit(stack(old @floor)) { stays_within_limit(stack(@floor)) }
 
   // An open meeting can always be adjourned, and an adjourned one never changes.
   claim if old @floor is :adjourned { fails }

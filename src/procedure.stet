@@ -224,6 +224,18 @@ spec fn records_adjournment(was: [Item], entry: Entry) -> Bool {
 
 // ## Harms
 
+// No wording is over the limit, nor will be, whichever of the pending amendments carry.
+pub spec fn stays_within_limit(items: [Item]) -> Bool {
+  are_within_limit(items)
+    and are_within_limit(carried(items))
+    and are_within_limit(carried(carried(items)))
+    and are_within_limit(carried(popped(items)))
+}
+
+spec fn are_within_limit(items: [Item]) -> Bool {
+  every item in items { is_within_limit(item.words) }
+}
+
 // Whether the two wordings differ by just what this question says. It doesn't look at the
 // amendment.
 pub spec fn is_edit_as_asked(question: [u8], before: [Text], after: [Text]) -> Bool {

@@ -4,7 +4,7 @@ import server/store
 import ./meeting { Change, Meeting }
 import ./minutes { Ending, Entry }
 import ./names { Name }
-import ./procedure { is_step, refusal_of }
+import ./procedure { is_step, refusal_of, stack, stays_within_limit }
 import ./refusal { Refusal }
 
 const max_meetings = 10_000
@@ -33,7 +33,28 @@ pub State is saved_state.Stored {
   // This runs after every change, and nothing is saved if a rule is broken.
   fn rules(before: State, after: State, edit tx: saved_state.Tx) {
     entries_are_fixed = after.minutes.all_old_rows(before.minutes, _ => false)
-    tx.guard_rule("an entry is never changed or removed", entries_are_fixed)
+    kept_entries = tx.keeps_rule("an entry is never changed or removed", entries_are_fixed)
+    proved require kept_entries
+
+    // Only the tests that break a rule on purpose skip the proof.
+    if not tx.skips_proof {
+      proved require if before.is_valid() { after.is_valid() }
+    }
+  }
+}
+
+// What's true of all the stored data. A new server starts so, and every save keeps it so.
+pub spec fn State.is_valid(self) -> Bool { @meetings_are_within_limits() }
+
+pub proof fn new_state_is_valid() { claim State.new().is_valid() }
+
+spec fn State.meetings_are_within_limits(self) -> Bool {
+  every name: Name {
+    if @meetings.row(name) is some(meeting) {
+      meeting.roll.size <= 100
+        and meeting.roll.all_distinct(member => member)
+        and stays_within_limit(stack(meeting.floor))
+    }
   }
 }
 
