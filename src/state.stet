@@ -39,21 +39,7 @@ pub State is saved_state.Stored {
     // Only the tests that break a rule on purpose skip the proof.
     if not tx.skips_proof {
       proved require if before.is_valid() { after.is_valid() }
-    }
-  }
-}
-
-// What's true of all the stored data. A new server starts so, and every save keeps it so.
-pub spec fn State.is_valid(self) -> Bool { @meetings_are_within_limits() }
-
-pub proof fn new_state_is_valid() { claim State.new().is_valid() }
-
-spec fn State.meetings_are_within_limits(self) -> Bool {
-  every name: Name {
-    if @meetings.row(name) is some(meeting) {
-      meeting.roll.size <= 100
-        and meeting.roll.all_distinct(member => member)
-        and stays_within_limit(stack(meeting.floor))
+      proved require after.keeps_meetings_of(before)
     }
   }
 }
@@ -169,4 +155,77 @@ pub fn State.entry(self, name: Name, number: Int) -> Entry {
 pub fn State.ending(self, name: Name, id: Int) -> Ending? {
   (_, entry) = try @minutes.find(it => it.ended_item, (name, id))
   entry.endings().first_where(ending => ending.id == id)
+}
+
+// ## What every save is proved to keep
+
+// R1 and R12. A meeting is never deleted, its roll is fixed, and once adjourned it never changes.
+spec fn State.keeps_meetings_of(self, before: State) -> Bool {
+  every name: Name {
+    if before.meetings.row(name) is some(was) {
+      @meetings.row(name) is some(now)
+        and now.roll == was.roll
+        and (was.floor is not :adjourned or identical(now, was))
+    }
+  }
+}
+
+// What's true of all the stored data. A new server starts so, and every save keeps it so.
+pub spec fn State.is_valid(self) -> Bool {
+  @meetings_are_within_limits()
+    and @minutes_have_no_gaps()
+    and @ids_are_never_reused()
+    and @names_list_the_meetings()
+}
+
+pub proof fn new_state_is_valid() { claim State.new().is_valid() }
+
+spec fn State.meetings_are_within_limits(self) -> Bool {
+  every name: Name {
+    if @meetings.row(name) is some(meeting) {
+      meeting.roll.size <= 100
+        and meeting.roll.all_distinct(member => member)
+        and stays_within_limit(stack(meeting.floor))
+    }
+  }
+}
+
+// R2. A meeting's entries are numbered from 1 to its latest, and there are no others.
+spec fn State.minutes_have_no_gaps(self) -> Bool {
+  every name: Name {
+    every number: Int {
+      (@minutes.row((name, number)) is not none)
+        == (@meetings.row(name) is some(meeting) and 1 <= number <= meeting.latest)
+    }
+  }
+}
+
+// R3. An item's id is higher than that of any item that's earlier in the minutes.
+spec fn State.ids_are_never_reused(self) -> Bool {
+  every name: Name {
+    every number: Int {
+      if @new_id_at(name, number) is some(id) {
+        @meetings.row(name) is some(meeting)
+          and 1 <= id <= meeting.item_count
+          and every earlier in 1..number { (@new_id_at(name, earlier) else 0) < id }
+      }
+    }
+  }
+}
+
+// The id of the item that this entry put on the stack, if it did.
+spec fn State.new_id_at(self, name: Name, number: Int) -> Int? {
+  if @minutes.row((name, number)) is some(:moved(id, ..) | :proposed(id, ..)) { id } else { none }
+}
+
+// R1. `names` has each meeting once, and nothing else.
+spec fn State.names_list_the_meetings(self) -> Bool {
+  count = @names.count_in(:all)
+  count == @meetings.count_in(:all) and count <= 10_000 and every place: Int {
+    if @names.row(place) is some(name) {
+      1 <= place <= count
+        and @meetings.row(name) is not none
+        and every earlier in 1..place { @names.row(earlier) != some(name) }
+    }
+  }
 }
