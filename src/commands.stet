@@ -1,9 +1,25 @@
 // Carries out the requests that change something, and words their replies.
+import ./interface { change_reply }
 import ./minutes { Entry }
+import ./procedure { is_step, refusal_of }
 import ./protocol { Command }
 import ./state { State }
 
 pub fn run(edit state: State, command: Command) -> Text {
+  // The reply tells of the entry that was stored, and that records the change that was asked for.
+  claim if succeeds and command is :change(name, seq, change) {
+    (old state).stored_meeting(name) is some(before)
+      and state.stored_meeting(name) is some(after)
+      and state.stored_entry(name, after.latest) is some(entry)
+      and refusal_of(before, seq, change) is none
+      and is_step(before, change, after, entry)
+      and result == change_reply(after.latest, entry)
+  }
+
+  claim if succeeds and command is :open(name, roll) {
+    state.stored_meeting(name)?.roll == some(roll) and result == "OK 1"
+  }
+
   match command {
     :open(name, roll) => reply(1, state.open(name, roll))
     :change(name, seq, change) => {

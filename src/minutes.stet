@@ -1,4 +1,5 @@
 // The entries in a meeting's minutes, and how they're written.
+import ./interface { entry_text }
 import ./names { Name }
 import ./voting { Result, RollCall }
 
@@ -28,6 +29,8 @@ pub fn Entry.endings(self) -> List<Ending> {
 }
 
 pub fn Entry.text(self) -> Text {
+  claim result == entry_text(self)
+
   match self {
     :opened(roll) => "OPENED {list_text(roll)}"
     :moved(id, mover, seconder, question) => "MOVED {id} {mover} {seconder} {question}"

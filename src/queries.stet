@@ -1,10 +1,39 @@
 // Answers the requests that only read.
+import ./interface { entry_text, floor_reply }
 import ./minutes { list_text }
+import ./procedure { is_question, stack }
 import ./protocol { Query }
 import ./refusal { Refusal }
 import ./state { State }
 
 pub fn run(state: State, query: Query) -> Text {
+  claim if query is :floor(name) | :show(name, _) | :entry(name, _)
+      and state.stored_meeting(name) is none {
+    fails :no_meeting
+  }
+
+  claim if query is :floor(name) and state.stored_meeting(name) is some(meeting) {
+    succeeds and result == floor_reply(meeting.latest, meeting.floor)
+  }
+
+  claim if query is :entry(name, number) and state.stored_meeting(name) is not none {
+    if state.stored_entry(name, number) is some(entry) {
+      succeeds and result == "OK {number} " + entry_text(entry)
+    } else {
+      fails :no_entry
+    }
+  }
+
+  // A pending item is shown with its question as it stands. A settled one is found through an index
+  // on disk, which a proof can't follow.
+  claim if query is :show(name, id)
+      and state.stored_meeting(name) is some(meeting)
+      and stack(meeting.floor).find_where(item => item.id == id) is some(at) {
+    succeeds
+      and result.strip_prefix("OK {id} PENDING ") is some(question)
+      and is_question(question, stack(meeting.floor), at)
+  }
+
   match query {
     :floor(name) => {
       meeting = state.meeting(name)

@@ -157,6 +157,14 @@ pub fn State.ending(self, name: Name, id: Int) -> Ending? {
   entry.endings().first_where(ending => ending.id == id)
 }
 
+// ## The rows, for other modules' claims
+
+pub spec fn State.stored_meeting(self, name: Name) -> Meeting? { @meetings.row(name) }
+
+pub spec fn State.stored_entry(self, name: Name, number: Int) -> Entry? {
+  @minutes.row((name, number))
+}
+
 // ## What every save is proved to keep
 
 // R1 and R12. A meeting is never deleted, its roll is fixed, and once adjourned it never changes.
