@@ -1,10 +1,71 @@
 // SPEC.md's "Interface", restated for the claims to use. Like procedure.stet, it calls none of the
 // server's code.
 import ./floor { Floor }
+import ./meeting { Change }
 import ./minutes { Entry }
 import ./names { Name }
 import ./procedure { stack }
+import ./protocol { Request }
 import ./voting { Result, RollCall }
+
+// ## Requests
+
+// Whether these fields make this request, with each one in its place and none left over.
+pub spec fn is_request(fields: [[u8]], request: Request) -> Bool {
+  match request {
+    :command(:open(name, roll)) =>
+      begins(fields, "OPEN", name) and fields.size == 3 and fields[2].parts(',') == roll
+    :command(:change(name, seq, change)) => fields.size >= 3
+      and fields[1] == name
+      and is_number(fields[2], seq)
+      and is_change(fields, change)
+    :query(:floor(name)) => begins(fields, "FLOOR", name) and fields.size == 2
+    :query(:show(name, id)) =>
+      begins(fields, "SHOW", name) and fields.size == 3 and is_number(fields[2], id)
+    :query(:entry(name, number)) =>
+      begins(fields, "ENTRY", name) and fields.size == 3 and is_number(fields[2], number)
+    :query(:list) => fields.size == 1 and fields[0] == "LIST"
+  }
+}
+
+spec fn begins(fields: [[u8]], command: [u8], name: Name) -> Bool {
+  fields.size >= 2 and fields[0] == command and fields[1] == name
+}
+
+spec fn is_change(fields: [[u8]], change: Change) -> Bool {
+  match change {
+    :move(proposal) => fields.size >= 6
+      and fields[0] == "MOVE"
+      and fields[3] == proposal.mover
+      and fields[4] == proposal.seconder
+      and fields[5..] == proposal.words
+    :amend(id, start, count, proposal) => fields.size >= 8
+      and fields[0] == "AMEND"
+      and is_number(fields[3], id)
+      and fields[4] == proposal.mover
+      and fields[5] == proposal.seconder
+      and is_number(fields[6], start)
+      and is_number(fields[7], count)
+      and fields[8..] == proposal.words
+    :vote(id, call) => fields.size == 7
+      and fields[0] == "VOTE"
+      and is_number(fields[3], id)
+      and is_list(fields[4], call.ayes)
+      and is_list(fields[5], call.noes)
+      and is_list(fields[6], call.abstainers)
+    :withdraw(id, member) => fields.size == 5
+      and fields[0] == "WITHDRAW"
+      and is_number(fields[3], id)
+      and fields[4] == member
+    :adjourn => fields.size == 3 and fields[0] == "ADJOURN"
+  }
+}
+
+spec fn is_number(field: [u8], number: Int) -> Bool { value_of_digits(field, 10) == number }
+
+spec fn is_list(field: [u8], names: [Name]) -> Bool {
+  if field == "-" { names.size == 0 } else { field.parts(',') == names }
+}
 
 // ## Replies
 

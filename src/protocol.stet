@@ -1,4 +1,5 @@
 // Parses a line into a request. These are failures 2 to 6 in SPEC.md.
+import ./interface { is_request }
 import ./meeting { Change, Proposal }
 import ./names { Name }
 import ./refusal { Refusal }
@@ -17,6 +18,10 @@ pub type Query =
   | list
 
 pub fn parse(line: [u8]) -> Request {
+  // A request has just the names, numbers and words that were sent.
+  claim if succeeds { is_request(line.parts(' '), result) }
+  claim never panics
+
   fields = split_fields(line)
   arguments = fields[1..]
   match fields[0] {
