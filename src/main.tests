@@ -67,6 +67,39 @@ test "when several connections vote at once, one gets OK and the rest get STALE 
   })
 }
 
+test "different changes sent at once take effect one at a time (R13)" {
+  scenarios.run(main, () => {
+    var model = Model {}
+    for request in [
+      "OPEN june ann,bob",
+      "MOVE june 1 ann bob Buy two buses",
+      "AMEND june 2 1 bob ann 2 1 six",
+    ] {
+      expect ask("clerk", request) == model.reply(request)
+    }
+
+    requests = [
+      "VOTE june 3 2 ann,bob - -",
+      "AMEND june 3 2 ann bob 1 1 ten",
+      "WITHDRAW june 3 2 bob",
+      "ADJOURN june 3",
+      "OPEN july ann",
+      "OPEN july bob",
+    ]
+    replies = simulate(only: [], () => tasks.map(requests, request => ask(request, request)))
+
+    // One wins in each meeting, and the rest are refused as if they'd come after it.
+    expect replies.count(reply => reply.starts_with("OK")) == 2
+    for is_accepted in [true, false] {
+      for i, reply in replies {
+        if reply.starts_with("OK") == is_accepted { expect reply == model.reply(requests[i]) }
+      }
+    }
+
+    expect_state_of(model)
+  })
+}
+
 test "a refusal never tells of a change that isn't on disk yet" {
   scenarios.run(main, () => {
     expect ask("a", "OPEN june ann,bob") == "OK 1"
@@ -79,6 +112,28 @@ test "a refusal never tells of a change that isn't on disk yet" {
         expect ask("b", "FLOOR june") == "OK 2 MAIN 1"
       },
     )
+  })
+}
+
+test "what a refusal or a query tells of survives a power failure straight afterward" {
+  scenarios.run(main, () => {
+    expect ask("a", "OPEN june ann,bob") == "OK 1"
+    set_disk_fault(:slow(2s))
+    expect write_bytes("a", "MOVE june 1 ann bob Buy buses\n", 100ms).bytes().is_empty()
+
+    // The MOVE is still on its way to the disk.
+    (request, reply, floor) = each(
+      ("MOVE june 1 bob ann Sell buses", "ERR STALE 2", "OK 2 MAIN 1"),
+      ("FLOOR june", "OK 1 IDLE -", "OK 1 IDLE -"),
+      ("SHOW june 1", "ERR NO_ITEM", "OK 1 IDLE -"),
+      ("ENTRY june 2", "ERR NO_ENTRY", "OK 1 IDLE -"),
+    )
+    expect ask("b", request) == reply
+
+    power_loss()
+    set_disk_fault(:ok)
+    start([])
+    expect ask("c", "FLOOR june") == floor
   })
 }
 
