@@ -165,6 +165,37 @@ test "a last line with no LF is discarded" {
   })
 }
 
+test "replies don't depend on where the stream of requests is cut" (seed: u64) {
+  scenarios.run(main, () => {
+    var rng = random.new(seed), model = Model {}, stream = List<u8>(), expected = ""
+    var cuts = List<Int>()
+    for _ in 0..12 {
+      ending = if rng.below(2) == 0 { "\n" } else { "\r\n" }
+      is_near_limit = rng.below(4) == 0
+      line = if is_near_limit {
+        "é".repeat(4_094) + "x".repeat(rng.below(7))
+      } else {
+        traffic.next_request(edit rng, model)
+      }
+
+      reply = if line.size + ending.size > 8_192 { "ERR LINE_TOO_LONG" } else { model.reply(line) }
+      expected.add("{reply}\n")
+      stream.extend("{line}{ending}")
+
+      // One cut is anywhere so far, and the other is near this line's ending.
+      cuts.extend([rng.below(stream.size), max(stream.size - rng.below(6), 0)])
+    }
+
+    var received = "", sent = 0
+    for cut in cuts.sorted() + [stream.size] {
+      received.add(write_bytes("a", stream[sent..cut], 1s).bytes().utf8_lossy())
+      sent = cut
+    }
+
+    expect received == expected
+  })
+}
+
 test "the server agrees with the model through kills and power failures (P4, P5)" (seed: u64) {
   scenarios.run(main, () => {
     var rng = random.new(seed), model = Model {}
@@ -270,5 +301,13 @@ test "a web page's request is dropped, along with any commands in its body" {
   scenarios.run(main, () => {
     expect send("browser", "POST / HTTP/1.1\r\nHost: a\r\n\r\nOPEN june ann\n") == ""
     expect ask("a", "LIST") == "OK -"
+  })
+}
+
+test "a valid first request isn't taken for a web page's, whatever its last word" {
+  scenarios.run(main, () => {
+    expect ask("a", "OPEN june ann,bob") == "OK 1"
+    expect send("b", "MOVE june 1 ann bob Use HTTP/1.1\r\n") == "OK 2 1\n"
+    expect send("c", "AMEND june 2 1 ann bob 2 1 / HTTP/1.0\r\n") == "OK 3 2\n"
   })
 }
