@@ -260,16 +260,9 @@ spec fn is_edit_between(
     and question == amendment_question(head + 1, struck, inserted)
 }
 
+// Applying an amendment makes the edit that its question tells of.
 pub proof fn question_tells_the_edit(question: [u8], items: [Item]) {
   claim if items.size >= 2 and is_question(question, items, items.size - 1) {
     is_edit_as_asked(question, items[items.size - 2].words, carried(items)[items.size - 2].words)
-  }
-
-  if items.size >= 2 and is_question(question, items, items.size - 1) {
-    (target, top) = (items[items.size - 2].words, items[items.size - 1])
-    tail = target.size + 1 - top.start - top.count
-    after = top.applied_to(target)
-    prove after[top.start - 1..after.size - tail] == top.words
-    prove is_edit_between(question, target, after, top.start - 1, tail)
   }
 }

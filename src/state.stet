@@ -229,7 +229,8 @@ spec fn State.new_id_at(self, name: Name, number: Int) -> Int? {
 // R1. `names` has each meeting once, and nothing else.
 spec fn State.names_list_the_meetings(self) -> Bool {
   count = @names.count_in(:all)
-  count == @meetings.count_in(:all) and count <= 10_000 and every place: Int {
+  if count != @meetings.count_in(:all) or count > 10_000 { return false }
+  every place: Int {
     if @names.row(place) is some(name) {
       1 <= place <= count
         and @meetings.row(name) is not none

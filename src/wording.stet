@@ -26,9 +26,7 @@ pub fn check_length(words: [Text]) {
 
   proof joined_size(words)
   var size = -1  // There's no space before the first word.
-  for done, word in words {
-    invariant size == words[..done].sum(each => each.size) + done - 1 and size <= max_bytes
-
+  for word in words {
     size += 1 + word.size
     if size > max_bytes { fail Refusal.too_long }
   }
