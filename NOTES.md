@@ -5,9 +5,10 @@
   change may have been saved all the same. So the server logs the cause and closes that connection
   without a reply. Sending the request again is safe, because of `seq`.
 - **Should a web page be able to reach the server?** A connection whose first line is an HTTP request
-  line, such as `GET / HTTP/1.1`, is closed with no reply, though SPEC.md would have it get
-  UNKNOWN_COMMAND and stay open. Otherwise any page in a browser on this machine could post commands
-  to the minutes. No valid request has that form. `http: true` in talk.stet's options turns this off.
+  line, such as `GET / HTTP/1.1`, or that begins as TLS or STUN does, is closed with no reply, though
+  SPEC.md would have it get an ERR and stay open. Otherwise any page in a browser on this machine
+  could post commands to the minutes. No valid request has those forms. `http: true` in talk.stet's
+  options turns this off.
 
 ## Rules that must always hold
 1. Nobody votes on a motion while an amendment to it is pending.

@@ -18,33 +18,59 @@ That prints `OK 1`, `OK 2 1`, `OK 3 2` and `ERR AMENDMENT_PENDING 2`. SIGTERM st
 store keeps 50 to 350 MB of the disk in reserve, besides the data.
 
 ## What's proved
+Of a change to a meeting:
 - **The vote gate (P1)** allows a vote exactly when it's on the top item, every name is on the roll,
   none repeats, and more than half of the roll is listed. No vote is recorded without such a quorum,
   or on an item with an amendment above it, and it carries exactly when the ayes outnumber the noes.
 - **The splice (P2)** refuses exactly the invalid ranges, and otherwise replaces just the words in
-  range. A pending motion always has words. They change only when a primary amendment carries, and
-  then just as that amendment stood.
-- **The step (P3)** changes nothing when it refuses. It accepts only the latest `seq`, and then adds
-  exactly one entry, leaving the earlier ones and other meetings alone. A vote's entry holds the roll
-  call that was sent, and the item's question as it stood before. A meeting is stored as one row, and
-  its entries as rows of their own, so this is claimed of `Meeting.step` and of `State.step`.
-- A meeting never passes 2,000 entries. An open one can always be adjourned, and an adjourned one
-  refuses every change.
+  range. A pending motion always has words.
+- **The step (P3)** changes nothing when it refuses. Otherwise it adds exactly one entry, leaving the
+  earlier ones and other meetings alone. A meeting is stored as one row, and its entries as rows of
+  their own, so this is claimed of `Meeting.step` and of `State.step`.
+- **Every valid change is accepted.** Any other gets the first of SPEC.md's failures 7 to 20 that
+  applies, R7's trial included. So only its mover withdraws an item, a mover and a seconder are two
+  members of the roll, and an open meeting can always be adjourned.
+- **The minutes hold the exact question.** A vote's entry has the roll call that was sent, and R8's
+  text for the item as it stood before. When an amendment carries, its target changes by just what
+  that text says. The entries for new, withdrawn and lapsed items have R8's text too.
+- **Nothing else on the floor changes.** A new item has the words and range that were sent. A vote
+  or a withdrawal pops just its own item. A carried amendment changes only its target's words, and
+  never a primary's start or count. A failed or withdrawn one changes no words.
+- **OPEN** stores an idle meeting with the roll that was sent, and leaves other meetings and their
+  minutes alone.
 
-These are about calls that return, and take the store's tables on trust.
+Of every save, whichever request makes it:
+- No entry is changed or removed. A meeting's entries run from 1 to its latest, which is at most
+  2,000, and no two give a new item the same id.
+- No meeting is deleted, its roll is fixed, and once adjourned it never changes.
+- No wording passes 4,000 bytes, or would if the pending amendments carried. A roll has at most 100
+  names, all different, and there are at most 10,000 meetings.
+
+Of the protocol:
+- A line that parses gives a request with just the names, numbers and words that it held.
+- The OK reply to a change, FLOOR, ENTRY, or SHOW of a pending item is SPEC.md's text for what's
+  stored.
+
+### Where the proofs stop
+- The claims compare the code with SPEC.md's rules as they're restated in src/procedure.stet and
+  src/interface.stet. A misreading there would be proved too.
+- They take the store's tables on trust, and say nothing of the disk or the network.
+- Parsing and `Meeting.step` never panic. The other claims are about calls that return.
+- The gapless numbers, the ids and the limits on wordings, rolls and meetings are proved of a new
+  server, and to be kept by each save. Nothing checks them of a data folder at startup.
 
 ## What's only tested or checked
-- Parsing, the order of refusals, the rest of R7's trial, the limits on sizes, applying a secondary
-  amendment, working out an item's question from its words (R8), and the text of entries and replies
-  are only tested. So is that valid changes other than ADJOURN are accepted. The tests include random
-  requests against a model (P4).
-- Surviving kills, power failures and disk faults (P5) and simultaneous votes (P6) are tested in
-  simulation. test/run.stet also tries a kill and 100 voters on the built server, with 10,000
-  meetings and one meeting that's full of the largest entries.
-- Before each save, the server checks that no entry was changed or removed, and that no item has
-  left the stack twice.
+- Which lines parse and which get failures 1 to 6, how refusals are spelled, the replies to LIST
+  and to SHOW of any item that isn't pending, and reading and answering lines on a connection are
+  only tested. The tests include random requests against a model (P4), also cut at random bytes.
+- Surviving kills, power failures and disk faults (P5), and simultaneous votes (P6) and other
+  changes, are tested in simulation. test/run.stet also tries a kill and 100 voters on the built
+  server, with 10,000 meetings and one meeting that's full of the largest entries.
+- Before each save, the server checks that no item has left the stack twice, which isn't proved. It
+  also checks that no entry was changed or removed.
 
 ## Where things are
 In src/, talk.stet handles a connection, protocol.stet parses a line, and commands.stet and
 queries.stet word the replies. state.stet has the stored tables. The rules are in meeting.stet,
-floor.stet, voting.stet and wording.stet, which use no network or disk.
+floor.stet, voting.stet and wording.stet, which use no network or disk. procedure.stet and
+interface.stet are only for claims, and must never call the code that they check.
