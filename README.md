@@ -54,7 +54,9 @@ Of the protocol:
 ### Where the proofs stop
 - The claims compare the code with SPEC.md's rules as they're restated in src/procedure.stet and
   src/interface.stet. A misreading there would be proved too.
-- They take the store's tables on trust, and say nothing of the disk or the network.
+- They take the store's tables on trust, and say nothing of the disk or the network. They cover
+  parsing a line, carrying it out and wording its OK, but not talk.stet, which joins those up. For
+  OPEN, acceptance and refusal are claimed of `State.open`, and not of its caller.
 - Parsing and `Meeting.step` never panic. The other claims are about calls that return.
 - The gapless numbers, the ids and the limits on wordings, rolls and meetings are proved of a new
   server, and to be kept by each save. Nothing checks them of a data folder at startup.

@@ -6,12 +6,23 @@ import ./protocol { Command }
 import ./state { State }
 
 pub fn run(edit state: State, command: Command) -> Text {
+  // A valid change gets its OK, and a refusal reaches the caller as it is.
+  claim if command is :change(name, seq, change) {
+    match (old state).stored_meeting(name) {
+      none => fails :no_meeting
+      some(before) => if refusal_of(before, seq, change) is some(refusal) {
+        fails refusal
+      } else {
+        succeeds
+      }
+    }
+  }
+
   // The reply tells of the entry that was stored, and that records the change that was asked for.
   claim if succeeds and command is :change(name, seq, change) {
     (old state).stored_meeting(name) is some(before)
       and state.stored_meeting(name) is some(after)
       and state.stored_entry(name, after.latest) is some(entry)
-      and refusal_of(before, seq, change) is none
       and is_step(before, change, after, entry)
       and result == change_reply(after.latest, entry)
   }
