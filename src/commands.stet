@@ -19,7 +19,7 @@ pub fn run(edit state: State, command: Command) -> Text {
   }
 
   // The reply tells of the entry that was stored, and that records the change that was asked for.
-  claim if succeeds and command is :change(name, seq, change) {
+  claim if succeeds and command is :change(name, _, change) {
     (old state).stored_meeting(name) is some(before)
       and state.stored_meeting(name) is some(after)
       and state.stored_entry(name, after.latest) is some(entry)
