@@ -297,6 +297,34 @@ test "a terminal may stay silent through a long debate" {
   })
 }
 
+test "a terminal may stay connected over a weekend" {
+  scenarios.run(main, () => {
+    expect ask("a", "OPEN june ann") == "OK 1"
+    wait(72h, jumps: 2)
+    expect ask("a", "FLOOR june") == "OK 1 IDLE -"
+  })
+}
+
+test "a clerk may stop typing in the middle of a line" {
+  scenarios.run(main, () => {
+    expect send("a", "OPEN june ann,bob\nMOVE june 1 ann bob Buy") == "OK 1\n"
+    wait(2m)
+    expect send("a", " buses\n") == "OK 2 1\n"
+  })
+}
+
+test "replies wait for a terminal that has stopped reading" {
+  scenarios.run(main, () => {
+    word = "x".repeat(4_000)
+    expect send("a", "OPEN june ann,bob\nMOVE june 1 ann bob {word}\n") == "OK 1\nOK 2 1\n"
+    early = write_bytes("a", "SHOW june 1\n".repeat(50) + "ADJOURN june 2\n", 0s).bytes()
+    wait(5m)
+    replies = early.utf8_lossy() + send("a", "")
+    expect replies.count("\n") == 51
+    expect replies == "OK 1 PENDING {word}\n".repeat(50) + "OK 3\n"
+  })
+}
+
 test "a web page's request is dropped, along with any commands in its body" {
   scenarios.run(main, () => {
     expect send("browser", "POST / HTTP/1.1\r\nHost: a\r\n\r\nOPEN june ann\n") == ""
