@@ -325,6 +325,36 @@ test "replies wait for a terminal that has stopped reading" {
   })
 }
 
+test "replies don't depend on where a terminal pauses, or for how long" (seed: u64) {
+  scenarios.run(main, () => {
+    var rng = random.new(seed), model = Model {}
+    for request in ["OPEN june ann,bob", "MOVE june 1 ann bob {"x".repeat(4_000)}"] {
+      expect ask("setup", request) == model.reply(request)
+    }
+
+    for _ in 0..3 {
+      // The replies to 40 SHOWs are more than the network holds, so the server has to wait.
+      lines: List<Text> = match rng.below(3) {
+        0 => List.filled(40, "SHOW june 1")
+        1 => ["x".repeat(20_000)]
+        else => [traffic.next_request(edit rng, model)]
+      }
+
+      var stream = "", expected = ""
+      for line in lines {
+        stream.add("{line}\n")
+        expected.add("{if line.size >= 8_192 { "ERR LINE_TOO_LONG" } else { model.reply(line) }}\n")
+      }
+
+      // It neither sends nor reads, for anything from a second to a year.
+      cut = if rng.below(3) == 0 { 0 } else { rng.below(stream.size) }
+      early = write_bytes("a", stream.bytes[..cut], 0s).bytes()
+      wait(1s * (1 << rng.below(26)), jumps: 2)
+      expect early + write_bytes("a", stream.bytes[cut..], 10s).bytes() == expected.bytes
+    }
+  })
+}
+
 test "a web page's request is dropped, along with any commands in its body" {
   scenarios.run(main, () => {
     expect send("browser", "POST / HTTP/1.1\r\nHost: a\r\n\r\nOPEN june ann\n") == ""
