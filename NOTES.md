@@ -20,9 +20,9 @@
 7. A change that got OK is never lost, and one that got no reply is never half done.
 
 ## Other rules
-- The server's library closes a connection that is silent for 24 hours between requests, or for a
-  minute within one, or that reads none of its waiting replies for a minute.
-- A caller may send 16 MiB of requests ahead without reading any reply.
+- No connection times out, whether it's silent, partway through a line, or not reading its replies.
+- A caller may send 16 MiB of requests ahead without reading any reply. Past that, the server reads
+  no more from it until it reads.
 - Without DATA, the folder is ./data. Without PORT, the server exits with 2.
 - Beyond SPEC.md's "Reach", the library uses the clock and random numbers for timeouts and the
   store's upkeep, and reads its own optional settings, such as BACKUP_SENT. No reply depends on them.

@@ -289,6 +289,23 @@ test "a shutdown answers a change that has begun" {
   })
 }
 
+test "a shutdown doesn't wait long for terminals that have paused" {
+  scenarios.run(main, () => {
+    expect ask("silent", "OPEN june ann,bob") == "OK 1"
+    expect send("typing", "MOVE june 1 ann bob {"x".repeat(4_000)}\nADJOURN june 2") == "OK 2 1\n"
+    _ = write_bytes("not-reading", "SHOW june 1\n".repeat(50), 0s)
+    wait(1s)
+
+    (before, began) = (scenarios.checkpoint(), Clock.monotonic())
+    send_sigterm()
+    expect before.exit_codes() == [0]
+    expect Clock.monotonic() - began < 5s
+
+    start([])
+    expect ask("a", "FLOOR june") == "OK 2 MAIN 1"
+  })
+}
+
 test "a terminal may stay silent through a long debate" {
   scenarios.run(main, () => {
     expect ask("a", "OPEN june ann") == "OK 1"
@@ -332,25 +349,26 @@ test "replies don't depend on where a terminal pauses, or for how long" (seed: u
       expect ask("setup", request) == model.reply(request)
     }
 
-    for _ in 0..3 {
-      // The replies to 40 SHOWs are more than the network holds, so the server has to wait.
-      lines: List<Text> = match rng.below(3) {
-        0 => List.filled(40, "SHOW june 1")
-        1 => ["x".repeat(20_000)]
-        else => [traffic.next_request(edit rng, model)]
-      }
-
-      var stream = "", expected = ""
+    // The replies to 40 SHOWs are more than the network holds, so the server has to wait.
+    batches: List<List<Text>> = [
+      List.filled(40, "SHOW june 1"),
+      ["x".repeat(30_000)],
+      [traffic.next_request(edit rng, model)],
+    ]
+    for lines in batches {
+      var stream = List<u8>(), expected = ""
       for line in lines {
-        stream.add("{line}\n")
-        expected.add("{if line.size >= 8_192 { "ERR LINE_TOO_LONG" } else { model.reply(line) }}\n")
+        stream.extend("{line}\n")
+        reply = if line.size >= 8_192 { "ERR LINE_TOO_LONG" } else { model.reply(line) }
+        expected.add("{reply}\n")
       }
 
-      // It neither sends nor reads, for anything from a second to a year.
-      cut = if rng.below(3) == 0 { 0 } else { rng.below(stream.size) }
-      early = write_bytes("a", stream.bytes[..cut], 0s).bytes()
-      wait(1s * (1 << rng.below(26)), jumps: 2)
-      expect early + write_bytes("a", stream.bytes[cut..], 10s).bytes() == expected.bytes
+      // Before each part, the terminal neither sends nor reads, for up to a year.
+      cut = rng.below(stream.size)
+      wait(1h * rng.below(365 * 24), jumps: 2)
+      early = write_bytes("a", stream[..cut], 0s).bytes()
+      wait(1h * rng.below(365 * 24), jumps: 2)
+      expect early + write_bytes("a", stream[cut..], 10s).bytes() == expected.bytes
     }
   })
 }

@@ -17,9 +17,12 @@ const max_line_size = 8_192  // This counts the line's ending.
 // How much a caller may send ahead while it reads none of its replies.
 const max_unread_requests = 16 << 20
 
+// A terminal may pause for as long as it likes. Callers are on this machine, so the system closes
+// the connection of one that has gone.
 pub const options: listener.Options = listener.Options {
-  idle_timeout: 24h,  // A terminal is silent for as long as a debate lasts.
-  read_timeout: 60s,
+  idle_timeout: forever,
+  read_timeout: forever,
+  write_timeout: forever,
   shutdown_timeout: 4s,
   limits: tasks.Limits { cpu: :per_slice(10s), memory: 4 * max_unread_requests },
 }
