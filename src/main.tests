@@ -387,3 +387,11 @@ test "a valid first request isn't taken for a web page's, whatever its last word
     expect send("c", "AMEND june 2 1 ann bob 2 1 / HTTP/1.0\r\n") == "OK 3 2\n"
   })
 }
+
+test "the server doesn't start unless DATA names a folder" {
+  scenarios.run(main, autostart: false, () => {
+    server = scenarios.start_command(each("PORT=8090", "PORT=8090 DATA="))
+    expect server.wait_for_exit(10s) == 2
+    expect server.stderr().contains("DATA")
+  })
+}
