@@ -23,6 +23,6 @@
 - No connection times out, whether it's silent, partway through a line, or not reading its replies.
 - A caller may send 16 MiB of requests ahead without reading any reply. Past that, the server reads
   no more from it until it reads.
-- Without DATA, the folder is ./data. Without PORT, the server exits with 2.
+- If PORT or DATA is unset or empty, the server exits with 2. It creates DATA's folder if need be.
 - Beyond SPEC.md's "Reach", the library uses the clock and random numbers for timeouts and the
   store's upkeep, and reads its own optional settings, such as BACKUP_SENT. No reply depends on them.

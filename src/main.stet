@@ -11,7 +11,8 @@ import ./talk
 fn main() {
   system.private_file_modes()
   port = settings.port("PORT") else fail settings.invalid("PORT", "isn't set")
-  with saved_state.Store = saved_state_disk.open(database) {
+  folder = settings.path("DATA") else fail settings.invalid("DATA", "isn't set")
+  with saved_state.Store = saved_state_disk.open_in(database, folder) {
     database.upkeep().run(() => {
       has_listened = listener.serve(
         "127.0.0.1",
