@@ -18,6 +18,16 @@ pub fn run(edit state: State, command: Command) -> Text {
     }
   }
 
+  claim if command is :open(name, roll) {
+    if (old state).refusal_of_open(name, roll) is some(refusal) { fails refusal } else { succeeds }
+  }
+
+  // A refusal changes nothing, and no request touches a meeting that it doesn't name (R1).
+  claim if fails { identical(state, old state) }
+  claim if succeeds and command is :open(name, _) | :change(name, ..) {
+    state.differs_only_in(old state, name)
+  }
+
   // The reply tells of the entry that was stored, and that records the change that was asked for.
   claim if succeeds and command is :change(name, _, change) {
     (old state).stored_meeting(name) is some(before)
@@ -28,7 +38,12 @@ pub fn run(edit state: State, command: Command) -> Text {
   }
 
   claim if succeeds and command is :open(name, roll) {
-    state.stored_meeting(name)?.roll == some(roll) and result == "OK 1"
+    state.stored_meeting(name) is some(opened)
+      and opened.roll == roll
+      and opened.latest == 1
+      and opened.floor is :idle
+      and state.stored_entry(name, 1) == some(Entry.opened(roll))
+      and result == "OK 1"
   }
 
   match command {

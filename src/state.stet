@@ -49,12 +49,8 @@ pub fn State.new() -> State { State {} }
 // Creates a meeting, and returns its first entry.
 pub fn State.open(edit self, name: Name, roll: [Name]) -> Entry {
   // It's refused just when SPEC.md says, and then changes nothing.
-  claim if (old @meetings).row(name) is not none {
-    fails :exists
-  } else if not roll.all_distinct(member => member) {
-    fails :duplicate
-  } else if roll.size > 100 or (old @names).count_in(:all) >= 10_000 {
-    fails :full
+  claim if (old self).refusal_of_open(name, roll) is some(refusal) {
+    fails refusal
   } else {
     succeeds
   }
@@ -163,6 +159,20 @@ pub spec fn State.stored_meeting(self, name: Name) -> Meeting? { @meetings.row(n
 
 pub spec fn State.stored_entry(self, name: Name, number: Int) -> Entry? {
   @minutes.row((name, number))
+}
+
+// The first of SPEC.md's failures that applies to this OPEN, or none if it has to be accepted.
+pub spec fn State.refusal_of_open(self, name: Name, roll: [Name]) -> Refusal? {
+  if @meetings.row(name) is not none { return :exists }
+  if not roll.all_distinct(member => member) { return :duplicate }
+  if roll.size > 100 or @names.count_in(:all) >= 10_000 { :full } else { none }
+}
+
+// Whether every meeting and entry is as it was, but for this meeting and its latest entry.
+pub spec fn State.differs_only_in(self, before: State, name: Name) -> Bool {
+  @meetings.row(name) is some(meeting)
+    and @meetings.differs_only_at(before.meetings, name)
+    and @minutes.differs_only_at(before.minutes, (name, meeting.latest))
 }
 
 // ## What every save is proved to keep
