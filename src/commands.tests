@@ -131,6 +131,9 @@ test "only ADJOURN may add entry 2,000" {
   expect send(edit state, "MOVE june 1999 ann bob Buy") == "ERR FULL"
   expect send(edit state, "FLOOR june") == "OK 1999 IDLE -"
   expect send(edit state, "ADJOURN june 1999") == "OK 2000"
+  for id in 1..=999 {
+    expect send(edit state, "SHOW june {id}") == "OK {id} WITHDRAWN Buy"
+  }
 }
 
 test "the examples in SPEC.md" {

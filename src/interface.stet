@@ -93,6 +93,19 @@ pub spec fn floor_reply(latest: Int, floor: Floor) -> [u8] {
   "OK {latest} {state} " + id_list(items.map(item => item.id))
 }
 
+// Whether this entry took the item off the stack, and `reply` is what SHOW then says of it.
+pub spec fn is_ending_reply(reply: [u8], id: Int, entry: Entry) -> Bool {
+  match entry {
+    :opened(_) | :moved(..) | :proposed(..) => false
+    :voted(ended, outcome, _, question) =>
+      ended == id and reply == "OK {id} " + outcome_word(outcome) + " " + question
+    :withdrawn(ended, _, question) => ended == id and reply == "OK {id} WITHDRAWN " + question
+    :adjourned(lapsed) => any item in lapsed {
+      item.id == id and reply == "OK {id} LAPSED " + item.question
+    }
+  }
+}
+
 pub spec fn entry_text(entry: Entry) -> [u8] {
   match entry {
     :opened(roll) => "OPENED " + name_list(roll)

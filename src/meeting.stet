@@ -182,7 +182,7 @@ fn Meeting.adjourn(self) -> Outcome {
   Outcome { floor: :adjourned, entry: :adjourned(lapsed) }
 }
 
-fn Meeting.check_exists(self, id: Int) {
+pub fn Meeting.check_exists(self, id: Int) {
   if not 1 <= id <= @item_count { fail Refusal.no_item }
 }
 

@@ -1,9 +1,8 @@
 // Answers the requests that only read.
-import ./interface { entry_text, floor_reply }
+import ./interface { entry_text, floor_reply, is_ending_reply }
 import ./minutes { list_text }
 import ./procedure { is_question, stack }
 import ./protocol { Query }
-import ./refusal { Refusal }
 import ./state { State }
 
 pub fn run(state: State, query: Query) -> Text {
@@ -24,8 +23,7 @@ pub fn run(state: State, query: Query) -> Text {
     }
   }
 
-  // A pending item is shown with its question as it stands. A settled one is found through an index
-  // on disk, which a proof can't follow.
+  // A pending item is shown with its question as it stands.
   claim if query is :show(name, id)
       and state.stored_meeting(name) is some(meeting)
       and stack(meeting.floor).find_where(item => item.id == id) is some(at) {
@@ -34,17 +32,30 @@ pub fn run(state: State, query: Query) -> Text {
       and is_question(question, stack(meeting.floor), at)
   }
 
+  // Any other item is shown as an entry in its meeting's minutes says that it ended.
+  claim if query is :show(name, id)
+      and state.stored_meeting(name) is some(meeting)
+      and stack(meeting.floor).find_where(item => item.id == id) is none {
+    if 1 <= id <= meeting.item_count {
+      succeeds and any number: Int {
+        state.stored_entry(name, number) is some(entry) and is_ending_reply(result, id, entry)
+      }
+    } else {
+      fails :no_item
+    }
+  }
+
   match query {
     :floor(name) => {
       meeting = state.meeting(name)
       "OK {meeting.latest} {meeting.floor.state_name()} {list_text(meeting.floor.pending_ids())}"
     }
     :show(name, id) => {
-      if state.meeting(name).floor.question(id) is some(question) {
-        return "OK {id} PENDING {question}"
-      }
+      meeting = state.meeting(name)
+      if meeting.floor.question(id) is some(question) { return "OK {id} PENDING {question}" }
 
-      ending = state.ending(name, id) else fail Refusal.no_item
+      meeting.check_exists(id)
+      ending = state.ending(name, id)
       "OK {id} {ending.status} {ending.question}"
     }
     :entry(name, number) => "OK {number} {state.entry(name, number).text()}"

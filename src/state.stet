@@ -147,10 +147,15 @@ pub fn State.entry(self, name: Name, number: Int) -> Entry {
   @minutes.get((name, number)) else fail Refusal.no_entry
 }
 
-// Returns how an item left the stack, or none if it's still pending or doesn't exist.
-pub fn State.ending(self, name: Name, id: Int) -> Ending? {
-  (_, entry) = try @minutes.find(it => it.ended_item, (name, id))
+// Returns how an item left the stack, which it must have done.
+pub fn State.ending(self, name: Name, id: Int) -> Ending {
+  ((_, number), _) = @minutes.find(it => it.ended_item, (name, id))
+    else panic("an item leaves the stack only by an entry")
+
+  // A proof knows nothing of an index on disk, so the entry is read by its key.
+  entry = @minutes.get((name, number)) else panic("the index names a missing entry")
   entry.endings().first_where(ending => ending.id == id)
+    else panic("the index names the wrong entry")
 }
 
 // ## The rows, for other modules' claims
