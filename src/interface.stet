@@ -127,7 +127,7 @@ spec fn roll_call_text(call: RollCall) -> [u8] {
   name_list(call.ayes) + " " + name_list(call.noes) + " " + name_list(call.abstainers)
 }
 
-spec fn name_list(names: [Name]) -> [u8] {
+pub spec fn name_list(names: [Name]) -> [u8] {
   if names.size == 0 { "-" } else { names.join(",") }
 }
 

@@ -1,5 +1,5 @@
 // Answers the requests that only read.
-import ./interface { entry_text, floor_reply, is_ending_reply }
+import ./interface { entry_text, floor_reply, is_ending_reply, name_list }
 import ./minutes { list_text }
 import ./procedure { is_question, stack }
 import ./protocol { Query }
@@ -43,6 +43,10 @@ pub fn run(state: State, query: Query) -> Text {
     } else {
       fails :no_item
     }
+  }
+
+  claim if query is :list {
+    succeeds and result == "OK " + name_list(state.stored_names())
   }
 
   match query {

@@ -40,6 +40,7 @@ pub State is saved_state.Stored {
     if not tx.skips_proof {
       proved require if before.is_valid() { after.is_valid() }
       proved require after.keeps_meetings_of(before)
+      proved require after.keeps_order_of(before)
     }
   }
 }
@@ -166,6 +167,8 @@ pub spec fn State.stored_entry(self, name: Name, number: Int) -> Entry? {
   @minutes.row((name, number))
 }
 
+pub spec fn State.stored_names(self) -> [Name] { @names.entries().map(row => row.1) }
+
 // The first of SPEC.md's failures that applies to this OPEN, or none if it has to be accepted.
 pub spec fn State.refusal_of_open(self, name: Name, roll: [Name]) -> Refusal? {
   if @meetings.row(name) is not none { return :exists }
@@ -190,6 +193,13 @@ spec fn State.keeps_meetings_of(self, before: State) -> Bool {
         and now.roll == was.roll
         and (was.floor is not :adjourned or identical(now, was))
     }
+  }
+}
+
+// A meeting keeps its place in the list, so a new one can only go last.
+spec fn State.keeps_order_of(self, before: State) -> Bool {
+  every place: Int {
+    if before.names.row(place) is some(name) { @names.row(place) == some(name) }
   }
 }
 
