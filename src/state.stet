@@ -208,10 +208,11 @@ pub spec fn State.is_valid(self) -> Bool {
   @meetings_are_within_limits()
     and @minutes_have_no_gaps()
     and @ids_are_never_reused()
+    and @items_end_once()
     and @names_list_the_meetings()
 }
 
-pub proof fn new_state_is_valid() { claim State.new().is_valid() }
+pub proof fn new_state_is_valid() { claim State {}.is_valid() }
 
 spec fn State.meetings_are_within_limits(self) -> Bool {
   every name: Name {
@@ -249,6 +250,31 @@ spec fn State.ids_are_never_reused(self) -> Bool {
 // The id of the item that this entry put on the stack, if it did.
 spec fn State.new_id_at(self, name: Name, number: Int) -> Int? {
   if @minutes.row((name, number)) is some(:moved(id, ..) | :proposed(id, ..)) { id } else { none }
+}
+
+// An item that was voted on, withdrawn or left to lapse isn't pending, and no other entry ends it.
+spec fn State.items_end_once(self) -> Bool {
+  every name: Name {
+    every number: Int {
+      every id: Int {
+        if @ends_at(name, number, id) {
+          @meetings.row(name) is some(meeting)
+            and id <= meeting.item_count
+            and (every item in stack(meeting.floor) { item.id != id })
+            and every earlier in 1..number { not @ends_at(name, earlier, id) }
+        }
+      }
+    }
+  }
+}
+
+// Whether this entry took the item off the stack.
+spec fn State.ends_at(self, name: Name, number: Int, id: Int) -> Bool {
+  match @minutes.row((name, number)) {
+    some(:voted(ended, ..) | :withdrawn(ended, ..)) => ended == id
+    some(:adjourned(lapsed)) => any item in lapsed { item.id == id }
+    else => false
+  }
 }
 
 // R1. `names` has each meeting once, and nothing else.
