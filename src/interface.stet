@@ -6,9 +6,64 @@ import ./minutes { Entry }
 import ./names { Name }
 import ./procedure { stack }
 import ./protocol { Request }
+import ./refusal { Refusal }
 import ./voting { Result, RollCall }
 
-// ## Requests
+// ## Which lines are requests
+
+// The first of SPEC.md's failures 2 to 6 that applies, or none if the line is a request.
+pub spec fn refusal_of_line(line: [u8]) -> Refusal? {
+  if line.size == 0 { return :missing }
+  if line.utf8() is none or (any byte in line { byte <= 0x1f or byte == 0x7f }) {
+    return :malformed
+  }
+
+  fields = line.parts(' ')
+  if any field in fields { field.size == 0 } { return :malformed }
+
+  forms = forms_of(fields[0]) else return :unknown_command
+  word_count = fields.size - 1 - forms.size
+  if word_count < 0 or (word_count == 0 and fields[0] == "MOVE") { return :missing }
+  if word_count > 0 and fields[0] != "MOVE" and fields[0] != "AMEND" { return :malformed }
+  if every at, form in forms { has_form(fields[at + 1], form) } { none } else { :malformed }
+}
+
+pub spec type Form = name | number | roll | list
+
+// The fields that follow a command, apart from any text.
+spec fn forms_of(command: [u8]) -> [Form]? {
+  if command == "OPEN" { return [:name, :roll] }
+  if command == "MOVE" { return [:name, :number, :name, :name] }
+  if command == "AMEND" {
+    return [:name, :number, :number, :name, :name, :number, :number]
+  }
+
+  if command == "VOTE" { return [:name, :number, :number, :list, :list, :list] }
+  if command == "WITHDRAW" { return [:name, :number, :number, :name] }
+  if command == "ADJOURN" or command == "SHOW" or command == "ENTRY" { return [:name, :number] }
+  if command == "FLOOR" { return [:name] }
+  if command == "LIST" { return [] }
+  none
+}
+
+pub spec fn has_form(field: [u8], form: Form) -> Bool {
+  match form {
+    :name => has_name_form(field)
+    :number => 1 <= field.size <= 9
+      and (every c in field { '0' <= c <= '9' })
+      and (field[0] != '0' or field.size == 1)
+    :roll => every part in field.parts(',') { has_name_form(part) }
+    :list => field == "-" or every part in field.parts(',') { has_name_form(part) }
+  }
+}
+
+spec fn has_name_form(field: [u8]) -> Bool {
+  1 <= field.size <= 32
+    and 'a' <= field[0] <= 'z'
+    and every c in field { 'a' <= c <= 'z' or '0' <= c <= '9' or c == '-' }
+}
+
+// ## What a request holds
 
 // Whether these fields make this request, with each one in its place and none left over.
 pub spec fn is_request(fields: [[u8]], request: Request) -> Bool {

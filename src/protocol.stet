@@ -1,5 +1,5 @@
 // Parses a line into a request. These are failures 2 to 6 in SPEC.md.
-import ./interface { is_request }
+import ./interface { has_form, is_request, refusal_of_line }
 import ./meeting { Change, Proposal }
 import ./names { Name }
 import ./refusal { Refusal }
@@ -18,6 +18,9 @@ pub type Query =
   | list
 
 pub fn parse(line: [u8]) -> Request {
+  // A line is refused just when SPEC.md says, and with the first code that applies.
+  claim if refusal_of_line(line) is some(refusal) { fails refusal } else { succeeds }
+
   // A request has just the names, numbers and words that were sent.
   claim if succeeds { is_request(line.parts(' '), result) }
   claim never panics
@@ -106,16 +109,28 @@ fn parse_proposal(mover: Str, seconder: Str, words: [Str]) -> Proposal {
 }
 
 fn parse_number(field: Str) -> Size {
+  claim if has_form(field, :number) { succeeds } else { fails :malformed }
+
   if field.size > 9 or (field.size > 1 and field.starts_with("0")) { fail Refusal.malformed }
   field.parse_digits(10) else fail Refusal.malformed
 }
 
-fn parse_name(field: Str) -> Name { Name.of(field) else fail Refusal.malformed }
+fn parse_name(field: Str) -> Name {
+  claim if has_form(field, :name) { succeeds } else { fails :malformed }
+
+  Name.of(field) else fail Refusal.malformed
+}
 
 // Parses a list of one or more names.
-fn parse_names(field: Str) -> List<Name> { field.split(',').list().map(name => parse_name(name)) }
+fn parse_names(field: Str) -> List<Name> {
+  claim if has_form(field, :roll) { succeeds } else { fails :malformed }
+
+  field.split(',').list().map(name => parse_name(name))
+}
 
 // Parses a list that may be "-", for none.
 fn parse_list(field: Str) -> List<Name> {
+  claim if has_form(field, :list) { succeeds } else { fails :malformed }
+
   if field == "-" { [] } else { parse_names(field) }
 }
