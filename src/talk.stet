@@ -51,6 +51,12 @@ pub fn send_goodbye(_socket: net.Conn, _reason: listener.EndReason) {}
 
 // Returns the next line without its ending, or none if it was too long and has been discarded.
 fn read_request(edit connection: listener.Connection) -> List<u8>? {
+  // A request is just the bytes that were sent, and was within the limit.
+  claim if succeeds and result is some(request) {
+    sent = request + listener.line_ending(connection.had_crlf)
+    connection.consumed == old connection.consumed + sent and sent.size <= 8_192
+  }
+
   line = connection.read_line(max_line_size) catch :too_long {
     connection.skip_line()
     return none
