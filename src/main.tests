@@ -380,6 +380,14 @@ test "a web page's request is dropped, along with any commands in its body" {
   })
 }
 
+// SPEC.md would have both get the ERR. See the first question in NOTES.md.
+test "only a connection's first line can be taken for a web page's" {
+  scenarios.run(main, () => {
+    expect ask("a", "FLOOR june HTTP/1.1") == ""
+    expect ask("b", "LIST\nFLOOR june HTTP/1.1\nLIST") == "OK -\nERR MALFORMED\nOK -"
+  })
+}
+
 test "a valid first request isn't taken for a web page's, whatever its last word" {
   scenarios.run(main, () => {
     expect ask("a", "OPEN june ann,bob") == "OK 1"
