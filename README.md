@@ -36,40 +36,45 @@ Of a change to a meeting:
 - **Nothing else on the floor changes.** A new item has the words and range that were sent. A vote
   or a withdrawal pops just its own item. A carried amendment changes only its target's words, and
   never a primary's start or count. A failed or withdrawn one changes no words.
-- **OPEN** stores an idle meeting with the roll that was sent, and leaves other meetings and their
-  minutes alone.
+- **OPEN** stores an idle meeting with the roll that was sent. No request touches another meeting or
+  its minutes.
 
 Of every save, whichever request makes it:
 - No entry is changed or removed. A meeting's entries run from 1 to its latest, which is at most
   2,000, and no two give a new item the same id.
+- No item leaves the stack twice, or comes back to it.
 - No meeting is deleted, its roll is fixed, and once adjourned it never changes.
 - No wording passes 4,000 bytes, or would if the pending amendments carried. A roll has at most 100
   names, all different, and there are at most 10,000 meetings.
 
 Of the protocol:
-- A line that parses gives a request with just the names, numbers and words that it held.
-- The OK reply to a change, FLOOR, ENTRY, or SHOW of a pending item is SPEC.md's text for what's
-  stored.
+- A line that's read as a request is just the bytes that were sent, and at most 8,192 of them.
+- A line gets the first of SPEC.md's failures 2 to 6 that applies. Any other gives a request with
+  just the names, numbers and words that it held.
+- Each OK reply is SPEC.md's text for what's stored. LIST has every meeting, in the order opened, and
+  SHOW of a settled item has the status and question of the entry that ended it.
 
 ### Where the proofs stop
 - The claims compare the code with SPEC.md's rules as they're restated in src/procedure.stet and
-  src/interface.stet. A misreading there would be proved too.
+  src/interface.stet, and at the end of src/state.stet. A misreading there would be proved too.
 - They take the store's tables on trust, and say nothing of the disk or the network. They cover
-  parsing a line, carrying it out and wording its OK, but not talk.stet, which joins those up. For
-  OPEN, acceptance and refusal are claimed of `State.open`, and not of its caller.
+  reading a line, parsing it, carrying it out and wording its OK, but not the rest of talk.stet,
+  which joins those up.
 - Parsing and `Meeting.step` never panic. The other claims are about calls that return.
-- The gapless numbers, the ids and the limits on wordings, rolls and meetings are proved of a new
-  server, and to be kept by each save. Nothing checks them of a data folder at startup.
+- The gapless numbers, the rules on ids and items, the list of meetings and the limits are proved of
+  a new server, and to be kept by each save. Nothing checks them of a data folder at startup.
 
 ## What's only tested or checked
-- Which lines parse and which get failures 1 to 6, how refusals are spelled, the replies to LIST
-  and to SHOW of any item that isn't pending, and reading and answering lines on a connection are
-  only tested. The tests include random requests against a model (P4), also cut at random bytes.
+- That only a line over the limit gets LINE_TOO_LONG, how refusals are spelled, and answering lines
+  on a connection are only tested. The tests include random requests against a model (P4), also cut
+  at random bytes, and with pauses of up to a year.
+- That SHOW finds a settled item's entry is only tested, since a proof can't follow an index on disk.
+  If the index were wrong, SHOW would panic and end its connection.
 - Surviving kills, power failures and disk faults (P5), and simultaneous votes (P6) and other
   changes, are tested in simulation. test/run.stet also tries a kill and 100 voters on the built
   server, with 10,000 meetings and one meeting that's full of the largest entries.
-- Before each save, the server checks that no item has left the stack twice, which isn't proved. It
-  also checks that no entry was changed or removed.
+- Before each save, the server also checks that no item has left the stack twice, and that no entry
+  was changed or removed.
 
 ## Where things are
 In src/, talk.stet handles a connection, protocol.stet parses a line, and commands.stet and
