@@ -380,7 +380,6 @@ test "a web page's request is dropped, along with any commands in its body" {
   })
 }
 
-// SPEC.md would have both get the ERR. See the first question in NOTES.md.
 test "only a connection's first line can be taken for a web page's" {
   scenarios.run(main, () => {
     expect ask("a", "FLOOR june HTTP/1.1") == ""
