@@ -4,15 +4,20 @@
 None.
 
 ## Rules that must always hold
-1. Nobody votes on a motion while an amendment to it is pending.
+1. Nobody votes on a motion while an amendment to it is pending. A vote to table it decides neither.
 2. No vote counts without a quorum, or with a stranger or a repeated name in it.
 3. An amendment changes just the words that it names, and never leaves a motion with no words.
 4. The minutes hold the exact question that was voted, and an entry never changes.
 5. A refused request changes nothing, and an accepted one adds exactly one entry.
 6. Nobody acts on wording that has since changed, and no request acts twice.
 7. A change that got OK is never lost, and one that got no reply is never half done.
+8. A tabled motion is never lost and never resumed twice, even if two meetings ask at once or the
+   server is killed.
+9. It comes back exactly as it was tabled, with its amendments still to be settled first.
+10. Nothing is tabled or resumed without a quorum and a majority recorded in the minutes.
 
 ## Other rules
+- Data from before TABLE existed still opens, with nothing waiting.
 - No connection times out, whether it's silent, partway through a line, or not reading its replies.
 - A caller may send 16 MiB of requests ahead without reading any reply. Past that, the server reads
   no more from it until it reads.
