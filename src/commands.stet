@@ -1,9 +1,10 @@
 // Carries out the requests that change something, and words their replies.
 import ./interface { change_reply }
-import ./minutes { Entry }
+import ./minutes { Entry, list_text }
 import ./procedure { is_step, refusal_of }
 import ./protocol { Command }
 import ./state { State }
+import ./voting { Result, RollCall }
 
 pub fn run(edit state: State, command: Command) -> Text {
   // A valid change gets its OK, and a refusal reaches the caller as it is.
@@ -59,9 +60,12 @@ fn reply(number: Int, entry: Entry) -> Text {
   match entry {
     :opened(_) | :withdrawn(..) | :adjourned(_) => "OK {number}"
     :moved(id, ..) | :proposed(id, ..) => "OK {number} {id}"
-    :voted(_, result, call, question) => {
-      counts = "{call.ayes.size} {call.noes.size} {call.abstainers.size}"
-      "OK {number} {result.code} {counts} {question}"
-    }
+    :voted(_, result, call, question) => "OK {number} {tally(result, call)} {question}"
+    :tabling(_, result, tabled, ballot, _) =>
+      "OK {number} {tally(result, ballot.call)} {list_text(tabled.map(item => item.id))}"
   }
+}
+
+fn tally(result: Result, call: RollCall) -> Text {
+  "{result.code} {call.ayes.size} {call.noes.size} {call.abstainers.size}"
 }

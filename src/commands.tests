@@ -212,6 +212,51 @@ test "a question is frozen when its item leaves the stack, and only a carried on
   ])
 }
 
+test "TABLE takes the whole stack off the floor, and decides none of it" {
+  expect_replies([
+    ("OPEN june ann,bob,cy", "OK 1"),
+    ("MOVE june 1 ann bob Buy two buses", "OK 2 1"),
+    ("AMEND june 2 1 bob cy 2 1 three", "OK 3 2"),
+    ("AMEND june 3 2 cy ann 2 0 electric", "OK 4 3"),
+    ("TABLE june 4 1 cy ann cy - ann", "OK 5 CARRIED 1 0 1 1,2,3"),
+    ("FLOOR june", "OK 5 IDLE -"),
+    ("ENTRY june 5", "OK 5 TABLING 1 CARRIED 1,2,3 cy ann cy - ann Buy two buses"),
+    ("VOTE june 5 3 ann,bob - -", "ERR NOT_PENDING"),
+    ("AMEND june 5 2 ann bob 1 1 six", "ERR NOT_PENDING"),
+    ("WITHDRAW june 5 1 ann", "ERR NOT_PENDING"),
+    ("TABLE june 5 1 cy ann cy - ann", "ERR NOT_PENDING"),
+    ("MOVE june 5 ann bob Sell vans", "OK 6 4"),
+    ("ADJOURN june 6", "OK 7"),
+    ("ENTRY june 7", "OK 7 ADJOURNED 4"),
+    ("SHOW june 1", "OK 1 TABLED Buy two buses"),
+    ("SHOW june 2", `OK 2 TABLED AT 2 STRIKE 1 "two" INSERT "three"`),
+    ("SHOW june 3", `OK 3 TABLED AT 2 STRIKE 0 "" INSERT "electric"`),
+  ])
+}
+
+test "TABLE gives the first refusal that applies, and a failed one only adds its entry" {
+  expect_replies([
+    ("OPEN june ann,bob,cy", "OK 1"),
+    ("MOVE june 1 ann bob Buy two buses", "OK 2 1"),
+    ("AMEND june 2 1 bob cy 2 1 three", "OK 3 2"),
+    ("AMEND june 3 2 cy ann 2 0 electric", "OK 4 3"),
+    ("TABLE june 3 4 zed zed - - -", "ERR STALE 4"),
+    ("TABLE june 4 4 zed zed - - -", "ERR NO_ITEM"),
+    ("TABLE june 4 3 zed zed - - -", "ERR NOT_MAIN"),
+    ("TABLE june 4 2 zed zed - - -", "ERR NOT_MAIN"),
+    ("TABLE june 4 1 zed ann ann ann -", "ERR NOT_MEMBER"),
+    ("TABLE june 4 1 ann zed ann ann -", "ERR NOT_MEMBER"),
+    ("TABLE june 4 1 ann ann zed - -", "ERR NOT_MEMBER"),
+    ("TABLE june 4 1 ann ann - - -", "ERR DUPLICATE"),
+    ("TABLE june 4 1 ann bob cy - cy", "ERR DUPLICATE"),
+    ("TABLE june 4 1 ann bob cy - -", "ERR NO_QUORUM"),
+    ("TABLE june 4 1 ann bob ann bob cy", "OK 5 FAILED 1 1 1 -"),
+    ("ENTRY june 5", "OK 5 TABLING 1 FAILED - ann bob ann bob cy Buy two buses"),
+    ("FLOOR june", "OK 5 SECONDARY 1,2,3"),
+    ("SHOW june 1", "OK 1 PENDING Buy two buses"),
+  ])
+}
+
 // Sends random requests to a State and to the model, and returns the replies, on which they agreed.
 fn compare_with_model(seed: u64, request_count: Size) -> List<Text> {
   var rng = random.new(seed), state = State.new(), model = Model {}, replies = List<Text>()
@@ -236,6 +281,7 @@ test "a long run against the model reaches every state and status, and the refus
     IDLE MAIN PRIMARY SECONDARY ADJOURNED PENDING CARRIED FAILED WITHDRAWN MISSING MALFORMED
     UNKNOWN_COMMAND EXISTS NO_MEETING STALE NO_ITEM NO_ENTRY NOT_PENDING AMENDMENT_PENDING FLOOR_BUSY
     TOO_DEEP NOT_MEMBER DUPLICATE NOT_MOVER NO_QUORUM TOO_LONG RANGE NO_CHANGE EMPTY LAPSED
+    TABLED NOT_MAIN
     """
   unreached = wanted.words().filter(word => not replies.any(reply => reply.words().has(word)))
   expect unreached == []

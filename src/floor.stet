@@ -16,6 +16,9 @@ pub type Floor =
   | secondary(Motion, Amendment, Amendment)
   | adjourned
 
+// The stack as it stood when its main motion was tabled (R15).
+pub type TabledFloor = Floor where it is not :idle | :adjourned and it.is_sound(Int.max_value())
+
 // Ids rise up the stack, and each amendment's range is within its target. The main motion has
 // words, and still will whichever of the amendments carry. Meeting claims this of every floor that
 // it holds.

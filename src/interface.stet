@@ -7,7 +7,7 @@ import ./names { Name }
 import ./procedure { stack }
 import ./protocol { Request }
 import ./refusal { Refusal }
-import ./voting { Result, RollCall }
+import ./voting { Ballot, Result, RollCall }
 
 // ## Which lines are requests
 
@@ -40,6 +40,10 @@ spec fn forms_of(command: [u8]) -> [Form]? {
 
   if command == "VOTE" { return [:name, :number, :number, :list, :list, :list] }
   if command == "WITHDRAW" { return [:name, :number, :number, :name] }
+  if command == "TABLE" {
+    return [:name, :number, :number, :name, :name, :list, :list, :list]
+  }
+
   if command == "ADJOURN" or command == "SHOW" or command == "ENTRY" { return [:name, :number] }
   if command == "FLOOR" { return [:name] }
   if command == "LIST" { return [] }
@@ -112,8 +116,21 @@ spec fn is_change(fields: [[u8]], change: Change) -> Bool {
       and fields[0] == "WITHDRAW"
       and is_number(fields[3], id)
       and fields[4] == member
+    :table(id, ballot) => fields.size == 9
+      and fields[0] == "TABLE"
+      and is_number(fields[3], id)
+      and is_ballot(fields[4..], ballot)
     :adjourn => fields.size == 3 and fields[0] == "ADJOURN"
   }
+}
+
+spec fn is_ballot(fields: [[u8]], ballot: Ballot) -> Bool {
+  fields.size == 5
+    and fields[0] == ballot.mover
+    and fields[1] == ballot.seconder
+    and is_list(fields[2], ballot.call.ayes)
+    and is_list(fields[3], ballot.call.noes)
+    and is_list(fields[4], ballot.call.abstainers)
 }
 
 spec fn is_number(field: [u8], number: Int) -> Bool { value_of_digits(field, 10) == number }
@@ -129,11 +146,15 @@ pub spec fn change_reply(number: Int, entry: Entry) -> [u8] {
   match entry {
     :opened(_) | :withdrawn(..) | :adjourned(_) => "OK {number}"
     :moved(id, ..) | :proposed(id, ..) => "OK {number} {id}"
-    :voted(_, outcome, call, question) => {
-      counts = "{call.ayes.size} {call.noes.size} {call.abstainers.size}"
-      "OK {number} " + outcome_word(outcome) + " " + counts + " " + question
-    }
+    :voted(_, outcome, call, question) => vote_reply(number, outcome, call, question)
+    :tabling(_, outcome, tabled, ballot, _) =>
+      vote_reply(number, outcome, ballot.call, id_list(tabled.map(item => item.id)))
   }
+}
+
+spec fn vote_reply(number: Int, outcome: Result, call: RollCall, last_field: [u8]) -> [u8] {
+  counts = "{call.ayes.size} {call.noes.size} {call.abstainers.size}"
+  "OK {number} " + outcome_word(outcome) + " " + counts + " " + last_field
 }
 
 pub spec fn floor_reply(latest: Int, floor: Floor) -> [u8] {
@@ -158,6 +179,9 @@ pub spec fn is_ending_reply(reply: [u8], id: Int, entry: Entry) -> Bool {
     :adjourned(lapsed) => any item in lapsed {
       item.id == id and reply == "OK {id} LAPSED " + item.question
     }
+    :tabling(_, _, tabled, ..) => any item in tabled {
+      item.id == id and reply == "OK {id} TABLED " + item.question
+    }
   }
 }
 
@@ -171,7 +195,14 @@ pub spec fn entry_text(entry: Entry) -> [u8] {
       "VOTED {id} " + outcome_word(outcome) + " " + roll_call_text(call) + " " + question
     :withdrawn(id, member, question) => "WITHDRAWN {id} {member} " + question
     :adjourned(lapsed) => "ADJOURNED " + id_list(lapsed.map(item => item.id))
+    :tabling(id, outcome, tabled, ballot, question) =>
+      "TABLING {id} " + ballot_record(outcome, tabled.map(item => item.id), ballot) + " " + question
   }
+}
+
+spec fn ballot_record(outcome: Result, ids: [Int], ballot: Ballot) -> [u8] {
+  movers = " {ballot.mover} {ballot.seconder} "
+  outcome_word(outcome) + " " + id_list(ids) + movers + roll_call_text(ballot.call)
 }
 
 spec fn outcome_word(outcome: Result) -> [u8] {

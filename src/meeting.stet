@@ -1,11 +1,11 @@
 // One meeting, and the rules for changing it. Nothing here uses a port.
 import server/store
 import ./floor { Amendment, Floor, Motion }
-import ./minutes { Entry, Lapsed }
+import ./minutes { Entry, Undecided }
 import ./names { Name }
 import ./procedure { is_edit_as_asked, is_step, refusal_of, stack, stays_within_limit }
 import ./refusal { Refusal }
-import ./voting { RollCall, is_quorum }
+import ./voting { Ballot, RollCall, is_quorum }
 import ./wording
 
 const max_roll_size = 100
@@ -17,6 +17,7 @@ pub type Change =
   | amend(id: Int, start: Int, count: Size, proposal: Proposal)
   | vote(id: Int, call: RollCall)
   | withdraw(id: Int, member: Name)
+  | table(id: Int, ballot: Ballot)
   | adjourn
 
 pub data Proposal { mover: Name, seconder: Name, words: List<Text> }
@@ -118,6 +119,7 @@ pub fn Meeting.step(edit self, seq: Int, change: Change) -> Entry {
     :amend(id, start, count, proposal) => @amend(id, start, count, proposal)
     :vote(id, call) => @vote(id, call)
     :withdraw(id, member) => @withdraw(id, member)
+    :table(id, ballot) => @table(id, ballot)
     :adjourn => @adjourn()
   }
 
@@ -177,9 +179,28 @@ fn Meeting.withdraw(self, id: Int, member: Name) -> Outcome {
   Outcome { floor: @floor.popped(), entry: :withdrawn(id, member, pending_question(@floor, id)) }
 }
 
+fn Meeting.table(self, id: Int, ballot: Ballot) -> Outcome {
+  @check_exists(id)
+  place = @floor.pending_ids().find(id) else fail Refusal.not_pending
+  if place > 0 { fail Refusal.not_main }
+  voting.check_ballot(ballot, @roll)
+
+  question = pending_question(@floor, id)
+  match ballot.call.result() {
+    :carried => Outcome {
+      floor: :idle,
+      entry: :tabling(id, :carried, @undecided(), ballot, question),
+    }
+    :failed => Outcome { floor: @floor, entry: :tabling(id, :failed, [], ballot, question) }
+  }
+}
+
 fn Meeting.adjourn(self) -> Outcome {
-  lapsed = @floor.pending_ids().map(id => Lapsed { id, question: pending_question(@floor, id) })
-  Outcome { floor: :adjourned, entry: :adjourned(lapsed) }
+  Outcome { floor: :adjourned, entry: :adjourned(@undecided()) }
+}
+
+fn Meeting.undecided(self) -> List<Undecided> {
+  @floor.pending_ids().map(id => Undecided { id, question: pending_question(@floor, id) })
 }
 
 pub fn Meeting.check_exists(self, id: Int) {

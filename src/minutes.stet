@@ -1,7 +1,7 @@
 // The entries in a meeting's minutes, and how they're written.
 import ./interface { entry_text }
 import ./names { Name }
-import ./voting { Result, RollCall }
+import ./voting { Ballot, Result, RollCall }
 
 pub type Entry =
   | opened(roll: List<Name>)
@@ -9,10 +9,11 @@ pub type Entry =
   | proposed(id: Int, target: Int, mover: Name, seconder: Name, question: Text)
   | voted(id: Int, result: Result, call: RollCall, question: Text)
   | withdrawn(id: Int, member: Name, question: Text)
-  | adjourned(lapsed: List<Lapsed>)
+  | adjourned(lapsed: List<Undecided>)
+  | tabling(id: Int, result: Result, tabled: List<Undecided>, ballot: Ballot, question: Text)
 
-// An item that was still pending at ADJOURN. Its question is kept for SHOW.
-pub data Lapsed { id: Int, question: Text }
+// An item that was still pending at ADJOURN or TABLE. Its question is kept for SHOW.
+pub data Undecided { id: Int, question: Text }
 
 // How an item left the stack, and its question as it stood then (R8).
 pub data Ending { id: Int, status: Text, question: Text }
@@ -25,6 +26,8 @@ pub fn Entry.endings(self) -> List<Ending> {
     :withdrawn(id, _, question) => [Ending { id, status: "WITHDRAWN", question }]
     :adjourned(lapsed) =>
       lapsed.map(item => Ending { id: item.id, status: "LAPSED", question: item.question })
+    :tabling(_, _, tabled, ..) =>
+      tabled.map(item => Ending { id: item.id, status: "TABLED", question: item.question })
   }
 }
 
@@ -36,13 +39,22 @@ pub fn Entry.text(self) -> Text {
     :moved(id, mover, seconder, question) => "MOVED {id} {mover} {seconder} {question}"
     :proposed(id, target, mover, seconder, question) =>
       "PROPOSED {id} {target} {mover} {seconder} {question}"
-    :voted(id, result, call, question) => {
-      lists = "{list_text(call.ayes)} {list_text(call.noes)} {list_text(call.abstainers)}"
-      "VOTED {id} {result.code} {lists} {question}"
-    }
+    :voted(id, result, call, question) => "VOTED {id} {result.code} {call_text(call)} {question}"
     :withdrawn(id, member, question) => "WITHDRAWN {id} {member} {question}"
     :adjourned(lapsed) => "ADJOURNED {list_text(lapsed.map(item => item.id))}"
+    :tabling(id, result, tabled, ballot, question) => {
+      ids = list_text(tabled.map(item => item.id))
+      "TABLING {id} {result.code} {ids} {ballot_text(ballot)} {question}"
+    }
   }
+}
+
+fn call_text(call: RollCall) -> Text {
+  "{list_text(call.ayes)} {list_text(call.noes)} {list_text(call.abstainers)}"
+}
+
+fn ballot_text(ballot: Ballot) -> Text {
+  "{ballot.mover} {ballot.seconder} {call_text(ballot.call)}"
 }
 
 // Writes a list as the protocol does.

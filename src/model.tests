@@ -27,6 +27,7 @@ table forms_of(command: Str) -> Str? {
   "AMEND"    => "wnnwwnn"
   "VOTE"     => "wnnlll"
   "WITHDRAW" => "wnnw"
+  "TABLE"    => "wnnwwlll"
   "ADJOURN"  => "wn"
   "FLOOR"    => "w"
   "SHOW"     => "wn"
@@ -113,11 +114,12 @@ fn ModelMeeting.query(self, command: Str, fields: [Text]) -> Text {
 
 // Returns what follows the entry's number in the reply.
 fn ModelMeeting.change(edit self, command: Str, fields: [Text]) -> Text {
-  if command is "AMEND" | "VOTE" | "WITHDRAW" {
+  if command is "AMEND" | "VOTE" | "WITHDRAW" | "TABLE" {
     id = number(fields[0])
     refuse_if(id == 0 or id > @item_count, "NO_ITEM")
     refuse_if(@settled.has(id), "NOT_PENDING")
-    refuse_if(id != @top().id, "AMENDMENT_PENDING {@top().id}")
+    refuse_if(command == "TABLE" and id != @stack[0].id, "NOT_MAIN")
+    refuse_if(command != "TABLE" and id != @top().id, "AMENDMENT_PENDING {@top().id}")
   }
 
   match command {
@@ -136,6 +138,7 @@ fn ModelMeeting.change(edit self, command: Str, fields: [Text]) -> Text {
       " {@item_count}"
     }
     "VOTE" => @vote(fields)
+    "TABLE" => @table(fields)
     "WITHDRAW" => {
       refuse_if(not @roll.has(fields[1]), "NOT_MEMBER")
       refuse_if(fields[1] != @top().mover, "NOT_MOVER")
@@ -152,14 +155,20 @@ fn ModelMeeting.change(edit self, command: Str, fields: [Text]) -> Text {
   }
 }
 
-fn ModelMeeting.vote(edit self, fields: [Text]) -> Text {
-  voters = fields[1..].flat_map(list => names_in(list))
-  refuse_if(voters.any(name => not @roll.has(name)), "NOT_MEMBER")
-  refuse_if(has_twice(voters), "DUPLICATE")
+// Returns a roll call's result, and its three counts. VOTE has no `movers`.
+fn ModelMeeting.count_votes(self, movers: [Text], lists: [Text]) -> (Text, Text) {
+  voters = lists.flat_map(list => names_in(list))
+  refuse_if((movers + voters).any(name => not @roll.has(name)), "NOT_MEMBER")
+  refuse_if(has_twice(movers) or has_twice(voters), "DUPLICATE")
   refuse_if(voters.size <= @roll.size / 2, "NO_QUORUM")
 
-  counts = fields[1..].map(list => names_in(list).size)
+  counts = lists.map(list => names_in(list).size)
   result = if counts[0] > counts[1] { "CARRIED" } else { "FAILED" }
+  (result, "{counts[0]} {counts[1]} {counts[2]}")
+}
+
+fn ModelMeeting.vote(edit self, fields: [Text]) -> Text {
+  (result, counts) = @count_votes([], fields[1..])
   item = @top()
   question = @settle(result)
   if result == "CARRIED" and edit @stack.last() is some(target) {
@@ -167,7 +176,20 @@ fn ModelMeeting.vote(edit self, fields: [Text]) -> Text {
   }
 
   @entries.push("VOTED {item.id} {result} {fields[1..].join(" ")} {question}")
-  " {result} {counts[0]} {counts[1]} {counts[2]} {question}"
+  " {result} {counts} {question}"
+}
+
+fn ModelMeeting.table(edit self, fields: [Text]) -> Text {
+  (result, counts) = @count_votes(fields[1..3], fields[3..])
+  question = @question(0)
+  var ids = "-"
+  if result == "CARRIED" {
+    ids = @pending_ids()
+    while not @stack.is_empty() { _ = @settle("TABLED") }
+  }
+
+  @entries.push("TABLING {fields[0]} {result} {ids} {fields[1..].join(" ")} {question}")
+  " {result} {counts} {ids}"
 }
 
 fn ModelMeeting.push(

@@ -2,10 +2,10 @@
 // none of the server's code, so that a slip there can't change them too.
 import ./floor { Amendment, Floor, Motion }
 import ./meeting { Change, Meeting, Proposal }
-import ./minutes { Entry }
+import ./minutes { Entry, Undecided }
 import ./names { Name }
 import ./refusal { Refusal }
-import ./voting { RollCall }
+import ./voting { Ballot, RollCall }
 
 // ## The stack (R3)
 
@@ -85,10 +85,12 @@ pub spec fn refusal_of(meeting: Meeting, seq: Int, change: Change) -> Refusal? {
   if seq != meeting.latest { return :stale(meeting.latest) }
 
   (items, roll) = (stack(meeting.floor), meeting.roll)
-  if change is :amend(id, ..) | :vote(id, _) | :withdraw(id, _) {
+  if change is :amend(id, ..) | :vote(id, _) | :withdraw(id, _) | :table(id, _) {
     if id < 1 or id > meeting.item_count { return :no_item }
     if not (any item in items { item.id == id }) { return :not_pending }
-    if meeting.floor is :primary(_, top) | :secondary(_, _, top) and top.id != id {
+    if change is :table(..) {
+      if items.first()?.id != some(id) { return :not_main }
+    } else if meeting.floor is :primary(_, top) | :secondary(_, _, top) and top.id != id {
       return :amendment_pending(top.id)
     }
   }
@@ -103,6 +105,7 @@ pub spec fn refusal_of(meeting: Meeting, seq: Int, change: Change) -> Refusal? {
     }
     :vote(_, call) => roll_call_refusal(call, roll)
     :withdraw(_, member) => withdrawal_refusal(member, roll, items)
+    :table(_, ballot) => ballot_refusal(ballot, roll)
     :adjourn => return none
   }
 
@@ -143,6 +146,12 @@ spec fn roll_call_refusal(call: RollCall, roll: [Name]) -> Refusal? {
   if 2 * listed.size > roll.size { none } else { :no_quorum }
 }
 
+spec fn ballot_refusal(ballot: Ballot, roll: [Name]) -> Refusal? {
+  if not (roll.has(ballot.mover) and roll.has(ballot.seconder)) { return :not_member }
+  of_call = roll_call_refusal(ballot.call, roll)
+  if of_call is some(:not_member) or ballot.mover != ballot.seconder { of_call } else { :duplicate }
+}
+
 spec fn withdrawal_refusal(member: Name, roll: [Name], items: [Item]) -> Refusal? {
   if not roll.has(member) { return :not_member }
   if items.last()?.mover == some(member) { none } else { :not_mover }
@@ -165,6 +174,7 @@ pub spec fn is_step(before: Meeting, change: Change, after: Meeting, entry: Entr
     }
     :vote(id, call) => records_vote(was, id, call, now, entry)
     :withdraw(id, member) => records_withdrawal(was, id, member, now, entry)
+    :table(id, ballot) => records_tabling(was, id, ballot, now, entry)
     :adjourn => records_adjournment(was, entry)
   }
 
@@ -217,8 +227,29 @@ spec fn records_withdrawal(was: [Item], id: Int, member: Name, now: [Item], entr
 
 // R12. Every pending item lapses, with its question as it stood.
 spec fn records_adjournment(was: [Item], entry: Entry) -> Bool {
-  entry is :adjourned(lapsed) and lapsed.size == was.size and every at, item in lapsed {
-    item.id == was[at].id and is_question(item.question, was, at)
+  entry is :adjourned(lapsed) and lists_all(lapsed, was)
+}
+
+// R14 and R15. If it carries, every pending item leaves with its question as it stood. Otherwise
+// none does.
+spec fn records_tabling(was: [Item], id: Int, ballot: Ballot, now: [Item], entry: Entry) -> Bool {
+  is_carried = ballot.call.ayes.size > ballot.call.noes.size
+  entry is :tabling(tabled_id, outcome, tabled, recorded_ballot, question)
+    and tabled_id == id
+    and recorded_ballot == ballot
+    and (outcome is :carried) == is_carried
+    and was.first()?.id == some(id)
+    and is_question(question, was, 0)
+    and if is_carried {
+      lists_all(tabled, was) and now.size == 0
+    } else {
+      tabled.size == 0 and now == was
+    }
+}
+
+spec fn lists_all(listed: [Undecided], items: [Item]) -> Bool {
+  listed.size == items.size and every at, item in listed {
+    item.id == items[at].id and is_question(item.question, items, at)
   }
 }
 

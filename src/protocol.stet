@@ -3,7 +3,7 @@ import ./interface { has_form, is_request, refusal_of_line }
 import ./meeting { Change, Proposal }
 import ./names { Name }
 import ./refusal { Refusal }
-import ./voting { RollCall }
+import ./voting { Ballot, RollCall }
 
 pub type Request = command(Command) | query(Query)
 
@@ -45,17 +45,16 @@ pub fn parse(line: [u8]) -> Request {
     }
     "VOTE" => {
       check_count(arguments, 6)
-      call = RollCall {
-        ayes: parse_list(arguments[3]),
-        noes: parse_list(arguments[4]),
-        abstainers: parse_list(arguments[5]),
-      }
-
+      call = parse_roll_call(arguments[3..])
       change_request(arguments, :vote(parse_number(arguments[2]), call))
     }
     "WITHDRAW" => {
       check_count(arguments, 4)
       change_request(arguments, :withdraw(parse_number(arguments[2]), parse_name(arguments[3])))
+    }
+    "TABLE" => {
+      check_count(arguments, 8)
+      change_request(arguments, :table(parse_number(arguments[2]), parse_ballot(arguments[3..])))
     }
     "ADJOURN" => {
       check_count(arguments, 2)
@@ -105,6 +104,22 @@ fn parse_proposal(mover: Str, seconder: Str, words: [Str]) -> Proposal {
     mover: parse_name(mover),
     seconder: parse_name(seconder),
     words: words.map(word => copy word),
+  }
+}
+
+fn parse_ballot(fields: [Str]) -> Ballot {
+  Ballot {
+    mover: parse_name(fields[0]),
+    seconder: parse_name(fields[1]),
+    call: parse_roll_call(fields[2..]),
+  }
+}
+
+fn parse_roll_call(fields: [Str]) -> RollCall {
+  RollCall {
+    ayes: parse_list(fields[0]),
+    noes: parse_list(fields[1]),
+    abstainers: parse_list(fields[2]),
   }
 }
 

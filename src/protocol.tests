@@ -23,6 +23,9 @@ test "fields are counted before their forms are checked" {
     ("VOTE june 1 1 ann,- - -", "ERR MALFORMED"),
     ("WITHDRAW june 1 1", "ERR MISSING"),
     ("WITHDRAW june 1 1 ann bob", "ERR MALFORMED"),
+    ("TABLE june x 1 ann bob - -", "ERR MISSING"),
+    ("TABLE june 1 1 ann bob - - - -", "ERR MALFORMED"),
+    ("TABLE june 1 1 ann - - - -", "ERR MALFORMED"),
     ("ADJOURN june", "ERR MISSING"),
     ("ADJOURN june 1 1", "ERR MALFORMED"),
     ("FLOOR", "ERR MISSING"),

@@ -12,6 +12,7 @@ pub type Refusal =
   | no_entry
   | not_pending
   | amendment_pending(top: Int)
+  | not_main
   | floor_busy
   | too_deep
   | not_member
@@ -38,6 +39,7 @@ pub fn Refusal.code(self) -> Text {
     :no_entry => "NO_ENTRY"
     :not_pending => "NOT_PENDING"
     :amendment_pending(top) => "AMENDMENT_PENDING {top}"
+    :not_main => "NOT_MAIN"
     :floor_busy => "FLOOR_BUSY"
     :too_deep => "TOO_DEEP"
     :not_member => "NOT_MEMBER"

@@ -1,6 +1,7 @@
 // The stored data. It's on disk, since the limits allow far more than fits in memory.
 import server/saved_state
 import server/store
+import ./floor { TabledFloor }
 import ./meeting { Change, Meeting }
 import ./minutes { Ending, Entry }
 import ./names { Name }
@@ -23,6 +24,9 @@ pub type State {
   meetings: store.Table<Name, Meeting, store.OnDisk> = store.Table(),
   minutes: store.Table<(Name, Int), Entry, store.OnDisk, EntryIndexes> = store.Table(),
   names: store.Table<Int, Name> = store.Table(),  // The meetings, in the order opened.
+
+  // The motions that are tabled and not yet resumed, by their meeting and id.
+  waiting: store.Table<(Name, Int), TabledFloor, store.OnDisk> = store.Table(),
 }
 
 pub State is store.Tables
@@ -132,6 +136,10 @@ pub fn State.step(edit self, name: Name, seq: Int, change: Change) -> Entry {
 
   var meeting = @meeting(name)
   entry = meeting.step(seq, change)
+  if entry is :tabling(id, :carried, ..) {
+    @waiting.insert((name, id), @meeting(name).floor)  // The stored row is still as it was.
+  }
+
   @minutes.insert((name, meeting.latest), entry)
   @meetings.put(name, meeting)
   entry
@@ -252,7 +260,8 @@ spec fn State.new_id_at(self, name: Name, number: Int) -> Int? {
   if @minutes.row((name, number)) is some(:moved(id, ..) | :proposed(id, ..)) { id } else { none }
 }
 
-// An item that was voted on, withdrawn or left to lapse isn't pending, and no other entry ends it.
+// An item that was voted on, withdrawn, tabled or left to lapse isn't pending, and no other entry
+// ends it.
 spec fn State.items_end_once(self) -> Bool {
   every name: Name {
     every number: Int {
@@ -272,7 +281,7 @@ spec fn State.items_end_once(self) -> Bool {
 spec fn State.ends_at(self, name: Name, number: Int, id: Int) -> Bool {
   match @minutes.row((name, number)) {
     some(:voted(ended, ..) | :withdrawn(ended, ..)) => ended == id
-    some(:adjourned(lapsed)) => any item in lapsed { item.id == id }
+    some(:adjourned(items) | :tabling(_, _, items, ..)) => any item in items { item.id == id }
     else => false
   }
 }

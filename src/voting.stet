@@ -4,6 +4,9 @@ import ./refusal { Refusal }
 
 pub data RollCall { ayes: List<Name>, noes: List<Name>, abstainers: List<Name> }
 
+// A vote to table or to resume, with the members who moved and seconded it (R14).
+pub data Ballot { mover: Name, seconder: Name, call: RollCall }
+
 pub table Result | code: Str {
   carried        | "CARRIED"
   failed         | "FAILED"
@@ -16,7 +19,25 @@ pub fn check_vote(pending: [Int], id: Int, roll: [Name], call: RollCall) {
 
   check_top(pending, id)
   present = call.ayes + call.noes + call.abstainers
-  if not present.all(name => roll.has(name)) { fail Refusal.not_member }
+  check_members(present, roll)
+  check_quorum(present, roll)
+}
+
+// A stranger anywhere in the ballot is refused before any repeated name is.
+pub fn check_ballot(ballot: Ballot, roll: [Name]) {
+  Ballot { mover, seconder, call } = ballot
+  present = call.ayes + call.noes + call.abstainers
+  check_members([mover, seconder], roll)
+  check_members(present, roll)
+  if mover == seconder { fail Refusal.duplicate }
+  check_quorum(present, roll)
+}
+
+fn check_members(listed: [Name], roll: [Name]) {
+  if not listed.all(name => roll.has(name)) { fail Refusal.not_member }
+}
+
+fn check_quorum(present: [Name], roll: [Name]) {
   if names.has_repeat(present) { fail Refusal.duplicate }
   if 2 * present.size <= roll.size { fail Refusal.no_quorum }
 }
