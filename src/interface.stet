@@ -45,7 +45,7 @@ spec fn forms_of(command: [u8]) -> [Form]? {
   }
 
   if command == "ADJOURN" or command == "SHOW" or command == "ENTRY" { return [:name, :number] }
-  if command == "FLOOR" { return [:name] }
+  if command == "FLOOR" or command == "WAITING" { return [:name] }
   if command == "LIST" { return [] }
   none
 }
@@ -83,6 +83,7 @@ pub spec fn is_request(fields: [[u8]], request: Request) -> Bool {
       begins(fields, "SHOW", name) and fields.size == 3 and is_number(fields[2], id)
     :query(:entry(name, number)) =>
       begins(fields, "ENTRY", name) and fields.size == 3 and is_number(fields[2], number)
+    :query(:waiting(name)) => begins(fields, "WAITING", name) and fields.size == 2
     :query(:list) => fields.size == 1 and fields[0] == "LIST"
   }
 }

@@ -217,7 +217,7 @@ test "the server agrees with the model through kills and power failures (P4, P5)
 fn expect_state_of(take model: Model) {
   var queries: List<Text> = ["LIST"]
   for name, meeting in model.meetings {
-    queries.push("FLOOR {name}")
+    queries.extend(["FLOOR {name}", "WAITING {name}"])
     for number in 1..=meeting.entries.size + 1 { queries.push("ENTRY {name} {number}") }
     for id in 1..=meeting.item_count + 1 { queries.push("SHOW {name} {id}") }
   }

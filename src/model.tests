@@ -9,6 +9,7 @@ pub data ModelMeeting {
   stack: List<Item> = [],
   item_count: Int = 0,
   settled: Map<Int, Text> = Map(),  // Each item's status and frozen question.
+  waiting: List<List<Item>> = [],   // The stacks that are tabled, in the order tabled.
   is_adjourned: Bool = false,
 }
 
@@ -32,6 +33,7 @@ table forms_of(command: Str) -> Str? {
   "FLOOR"    => "w"
   "SHOW"     => "wn"
   "ENTRY"    => "wn"
+  "WAITING"  => "w"
   "LIST"     => ""
   else       => none
 }
@@ -86,7 +88,9 @@ fn Model.answer(edit self, line: Str) -> Text {
 
   // A refusal drops this copy.
   var meeting = copy (@meetings.get(fields[0]) else fail Refused { code: "NO_MEETING" })
-  if command is "FLOOR" | "SHOW" | "ENTRY" { return meeting.query(command, fields[1..]) }
+  if command is "FLOOR" | "SHOW" | "ENTRY" | "WAITING" {
+    return meeting.query(command, fields[1..])
+  }
 
   refuse_if(meeting.is_adjourned, "ADJOURNED")
   refuse_if(number(fields[1]) != meeting.entries.size, "STALE {meeting.entries.size}")
@@ -102,6 +106,8 @@ fn ModelMeeting.query(self, command: Str, fields: [Text]) -> Text {
     state = if @is_adjourned { "ADJOURNED" } else { states[@stack.size] }
     return "{@entries.size} {state} {@pending_ids()}"
   }
+
+  if command == "WAITING" { return list_of(@waiting.map(stack => "{stack[0].id}")) }
 
   n = number(fields[0])
   if command == "ENTRY" {
@@ -185,6 +191,7 @@ fn ModelMeeting.table(edit self, fields: [Text]) -> Text {
   var ids = "-"
   if result == "CARRIED" {
     ids = @pending_ids()
+    @waiting.push(@stack)
     while not @stack.is_empty() { _ = @settle("TABLED") }
   }
 

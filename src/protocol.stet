@@ -15,6 +15,7 @@ pub type Query =
   | floor(meeting: Name)
   | show(meeting: Name, id: Int)
   | entry(meeting: Name, number: Int)
+  | waiting(meeting: Name)
   | list
 
 pub fn parse(line: [u8]) -> Request {
@@ -71,6 +72,10 @@ pub fn parse(line: [u8]) -> Request {
     "ENTRY" => {
       check_count(arguments, 2)
       :query(:entry(parse_name(arguments[0]), parse_number(arguments[1])))
+    }
+    "WAITING" => {
+      check_count(arguments, 1)
+      :query(:waiting(parse_name(arguments[0])))
     }
     "LIST" => {
       check_count(arguments, 0)

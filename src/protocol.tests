@@ -34,6 +34,8 @@ test "fields are counted before their forms are checked" {
     ("SHOW june 1 1", "ERR MALFORMED"),
     ("ENTRY june", "ERR MISSING"),
     ("ENTRY june 1 1", "ERR MALFORMED"),
+    ("WAITING", "ERR MISSING"),
+    ("WAITING june 1", "ERR MALFORMED"),
     ("LIST all", "ERR MALFORMED"),
   ])
 }

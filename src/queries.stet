@@ -6,7 +6,7 @@ import ./protocol { Query }
 import ./state { State }
 
 pub fn run(state: State, query: Query) -> Text {
-  claim if query is :floor(name) | :show(name, _) | :entry(name, _)
+  claim if query is :floor(name) | :show(name, _) | :entry(name, _) | :waiting(name)
       and state.stored_meeting(name) is none {
     fails :no_meeting
   }
@@ -63,6 +63,7 @@ pub fn run(state: State, query: Query) -> Text {
       "OK {id} {ending.status} {ending.question}"
     }
     :entry(name, number) => "OK {number} {state.entry(name, number).text()}"
+    :waiting(name) => "OK {list_text(state.waiting_ids(name))}"
     :list => "OK {list_text(state.meeting_names())}"
   }
 }

@@ -156,6 +156,12 @@ pub fn State.entry(self, name: Name, number: Int) -> Entry {
   @minutes.get((name, number)) else fail Refusal.no_entry
 }
 
+// One motion is pending at a time and ids rise, so the order of the keys is the order tabled.
+pub fn State.waiting_ids(self, name: Name) -> List<Int> {
+  if not @meetings.has(name) { fail Refusal.no_meeting }
+  @waiting.keys_in(:under(name)).map(key => key.1)
+}
+
 // Returns how an item left the stack, which it must have done.
 pub fn State.ending(self, name: Name, id: Int) -> Ending {
   ((_, number), _) = @minutes.find(it => it.ended_item, (name, id))

@@ -20,7 +20,7 @@ fn well_formed_request(edit rng: Rng, model: Model) -> Text {
   id = usually(edit rng, top?.id else meeting.item_count)
   movers = pick(edit rng, ["ann bob", "ann bob", "bob cy", "cy ann", "di bob", "ann ann"])
   size = top?.words.size else 0
-  match rng.below(110) {
+  match rng.below(113) {
     0 => "ADJOURN {head}"
     1 => "OPEN {name} {roll}"
     2 => "LIST"
@@ -37,6 +37,7 @@ fn well_formed_request(edit rng: Rng, model: Model) -> Text {
       main_id = usually(edit rng, meeting.stack.first()?.id else meeting.item_count)
       "TABLE {head} {main_id} {movers} {roll_call(edit rng, meeting)}"
     }
+    105..=107 => "WAITING {name}"
     else => "WITHDRAW {head} {id} {pick(edit rng, ["ann", "bob", "di"])}"
   }
 }
