@@ -11,7 +11,8 @@ pub fn run(edit state: State, command: Command) -> Text {
   claim if command is :change(name, seq, change) {
     match (old state).stored_meeting(name) {
       none => fails :no_meeting
-      some(before) => if refusal_of(before, seq, change) is some(refusal) {
+      some(before) => if refusal_of(before, seq, change, (old state).stored_origin(name, change))
+          is some(refusal) {
         fails refusal
       } else {
         succeeds
@@ -34,7 +35,7 @@ pub fn run(edit state: State, command: Command) -> Text {
     (old state).stored_meeting(name) is some(before)
       and state.stored_meeting(name) is some(after)
       and state.stored_entry(name, after.latest) is some(entry)
-      and is_step(before, change, after, entry)
+      and is_step(before, change, (old state).stored_origin(name, change), after, entry)
       and result == change_reply(after.latest, entry)
   }
 
@@ -63,6 +64,8 @@ fn reply(number: Int, entry: Entry) -> Text {
     :voted(_, result, call, question) => "OK {number} {tally(result, call)} {question}"
     :tabling(_, result, tabled, ballot, _) =>
       "OK {number} {tally(result, ballot.call)} {list_text(tabled.map(item => item.id))}"
+    :resuming(_, _, result, new_ids, ballot, _) =>
+      "OK {number} {tally(result, ballot.call)} {list_text(new_ids)}"
   }
 }
 

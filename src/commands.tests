@@ -257,6 +257,113 @@ test "TABLE gives the first refusal that applies, and a failed one only adds its
   ])
 }
 
+test "RESUME brings a stack back under new ids, with its amendments to be settled first" {
+  expect_replies([
+    ("OPEN june ann,bob,cy", "OK 1"),
+    ("MOVE june 1 ann bob Buy two buses", "OK 2 1"),
+    ("AMEND june 2 1 bob cy 1 1 Sell", "OK 3 2"),
+    ("VOTE june 3 2 ann,bob - -", `OK 4 CARRIED 2 0 0 AT 1 STRIKE 1 "Buy" INSERT "Sell"`),
+    ("AMEND june 4 1 bob cy 2 1 three", "OK 5 3"),
+    ("AMEND june 5 3 cy ann 2 0 old", "OK 6 4"),
+    ("TABLE june 6 1 cy ann ann,cy - -", "OK 7 CARRIED 2 0 0 1,3,4"),
+    ("RESUME june 7 june 1 bob cy bob - cy", "OK 8 CARRIED 1 0 1 5,6,7"),
+    ("ENTRY june 8", "OK 8 RESUMING june 1 CARRIED 5,6,7 bob cy bob - cy Sell two buses"),
+    ("WAITING june", "OK -"),
+    ("FLOOR june", "OK 8 SECONDARY 5,6,7"),
+    ("VOTE june 8 5 ann,bob - -", "ERR AMENDMENT_PENDING 7"),
+    ("VOTE june 8 4 ann,bob - -", "ERR NOT_PENDING"),
+    ("VOTE june 8 7 ann,bob - -", `OK 9 CARRIED 2 0 0 AT 2 STRIKE 0 "" INSERT "old"`),
+    ("TABLE june 9 5 cy ann ann,cy - -", "OK 10 CARRIED 2 0 0 5,6"),
+    ("RESUME june 10 june 1 bob cy bob - cy", "ERR NOT_TABLED"),
+    ("RESUME june 10 june 5 bob cy bob - cy", "OK 11 CARRIED 1 0 1 8,9"),
+    ("ADJOURN june 11", "OK 12"),
+    ("SHOW june 1", "OK 1 RESUMED june 5 Sell two buses"),
+    ("SHOW june 3", `OK 3 RESUMED june 6 AT 2 STRIKE 1 "two" INSERT "three"`),
+    ("SHOW june 4", `OK 4 RESUMED june 7 AT 2 STRIKE 0 "" INSERT "old"`),
+    ("SHOW june 6", `OK 6 RESUMED june 9 AT 2 STRIKE 1 "two" INSERT "three old"`),
+    ("SHOW june 9", `OK 9 LAPSED AT 2 STRIKE 1 "two" INSERT "three old"`),
+  ])
+}
+
+test "RESUME gives the first refusal that applies, and a failed one only adds its entry" {
+  expect_replies([
+    ("OPEN june ann,bob", "OK 1"),
+    ("MOVE june 1 ann bob Buy buses", "OK 2 1"),
+    ("AMEND june 2 1 bob ann 2 1 vans", "OK 3 2"),
+    ("TABLE june 3 1 ann bob ann,bob - -", "OK 4 CARRIED 2 0 0 1,2"),
+    ("MOVE june 4 ann bob Walk", "OK 5 3"),
+    ("RESUME july 0 june 4 ann ann - - -", "ERR NO_MEETING"),
+    ("OPEN july cy,di", "OK 1"),
+    ("MOVE july 1 cy di Cycle", "OK 2 1"),
+    ("RESUME july 0 may 4 ann ann - - -", "ERR NO_MEETING"),
+    ("RESUME july 5 june 4 ann ann - - -", "ERR STALE 2"),
+    ("RESUME july 2 june 4 ann ann - - -", "ERR NO_ITEM"),
+    ("RESUME july 2 june 0 ann ann - - -", "ERR NO_ITEM"),
+    ("RESUME july 2 june 3 ann ann - - -", "ERR NOT_TABLED"),
+    ("RESUME july 2 june 2 ann ann - - -", "ERR NOT_TABLED"),
+    ("RESUME july 2 june 1 ann ann - - -", "ERR STILL_OPEN"),
+    ("ADJOURN june 5", "OK 6"),
+    ("RESUME june 6 may 1 ann ann - - -", "ERR NO_MEETING"),
+    ("RESUME june 6 june 1 ann ann - - -", "ERR ADJOURNED"),
+    ("RESUME july 2 june 1 ann ann - - -", "ERR FLOOR_BUSY"),
+    ("WITHDRAW july 2 1 cy", "OK 3"),
+    ("RESUME july 3 june 1 ann cy cy,di - -", "ERR NOT_MEMBER"),
+    ("RESUME july 3 june 1 cy cy ann,bob - -", "ERR NOT_MEMBER"),
+    ("RESUME july 3 june 1 cy cy - - -", "ERR DUPLICATE"),
+    ("RESUME july 3 june 1 cy di cy - -", "ERR NO_QUORUM"),
+    ("RESUME july 3 june 1 cy di - - cy,di", "OK 4 FAILED 0 0 2 -"),
+    ("ENTRY july 4", "OK 4 RESUMING june 1 FAILED - cy di - - cy,di Buy buses"),
+    ("FLOOR july", "OK 4 IDLE -"),
+    ("WAITING june", "OK 1"),
+    ("SHOW june 1", "OK 1 TABLED Buy buses"),
+    ("RESUME july 4 june 1 cy di cy,di - -", "OK 5 CARRIED 2 0 0 2,3"),
+  ])
+}
+
+test "a resumed item keeps its mover, who may not be on the new roll" {
+  expect_replies([
+    ("OPEN june ann,bob", "OK 1"),
+    ("MOVE june 1 ann bob Buy buses", "OK 2 1"),
+    ("AMEND june 2 1 bob ann 2 1 vans", "OK 3 2"),
+    ("TABLE june 3 1 ann bob ann,bob - -", "OK 4 CARRIED 2 0 0 1,2"),
+    ("ADJOURN june 4", "OK 5"),
+    ("OPEN july bob,cy", "OK 1"),
+    ("RESUME july 1 june 1 cy bob bob,cy - -", "OK 2 CARRIED 2 0 0 1,2"),
+    ("FLOOR june", "OK 5 ADJOURNED -"),
+    ("ENTRY june 6", "ERR NO_ENTRY"),
+    ("WITHDRAW july 2 2 cy", "ERR NOT_MOVER"),
+    ("WITHDRAW july 2 2 bob", "OK 3"),
+    ("WITHDRAW july 3 1 ann", "ERR NOT_MEMBER"),
+    ("WITHDRAW july 3 1 cy", "ERR NOT_MOVER"),
+    ("MOVE july 3 bob cy Walk", "ERR FLOOR_BUSY"),
+  ])
+}
+
+test "a meeting's ids may pass its entries, and a full meeting's motion can be resumed elsewhere" {
+  var state = State.new()
+  expect send(edit state, "OPEN june ann,bob") == "OK 1"
+  expect send(edit state, "MOVE june 1 ann bob Buy") == "OK 2 1"
+  expect send(edit state, "AMEND june 2 1 ann bob 2 0 buses") == "OK 3 2"
+  expect send(edit state, "AMEND june 3 2 ann bob 1 0 six") == "OK 4 3"
+  ballot = "ann bob ann,bob - -"
+  for round in 0..=997 {
+    (seq, id) = (2 * round + 4, 3 * round + 1)
+    expect send(edit state, "TABLE june {seq} {id} {ballot}")
+      == "OK {seq + 1} CARRIED 2 0 0 {id},{id + 1},{id + 2}"
+    expect send(edit state, "RESUME june {seq + 1} june {id} {ballot}")
+      == if round < 997 {
+        "OK {seq + 2} CARRIED 2 0 0 {id + 3},{id + 4},{id + 5}"
+      } else {
+        "ERR FULL"
+      }
+  }
+
+  expect send(edit state, "RESUME june 1999 june 2992 ann bob - ann,bob -") == "ERR FULL"
+  expect send(edit state, "ADJOURN june 1999") == "OK 2000"
+  expect send(edit state, "OPEN july ann,bob") == "OK 1"
+  expect send(edit state, "RESUME july 1 june 2992 {ballot}") == "OK 2 CARRIED 2 0 0 1,2,3"
+}
+
 // Sends random requests to a State and to the model, and returns the replies, on which they agreed.
 fn compare_with_model(seed: u64, request_count: Size) -> List<Text> {
   var rng = random.new(seed), state = State.new(), model = Model {}, replies = List<Text>()
@@ -281,7 +388,7 @@ test "a long run against the model reaches every state and status, and the refus
     IDLE MAIN PRIMARY SECONDARY ADJOURNED PENDING CARRIED FAILED WITHDRAWN MISSING MALFORMED
     UNKNOWN_COMMAND EXISTS NO_MEETING STALE NO_ITEM NO_ENTRY NOT_PENDING AMENDMENT_PENDING FLOOR_BUSY
     TOO_DEEP NOT_MEMBER DUPLICATE NOT_MOVER NO_QUORUM TOO_LONG RANGE NO_CHANGE EMPTY LAPSED
-    TABLED NOT_MAIN
+    TABLED NOT_MAIN RESUMED NOT_TABLED STILL_OPEN
     """
   unreached = wanted.words().filter(word => not replies.any(reply => reply.words().has(word)))
   expect unreached == []

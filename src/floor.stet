@@ -156,6 +156,21 @@ pub fn Floor.carried(self) -> Floor {
   }
 }
 
+// Returns the same items with new ids, which count up from the main motion's.
+pub fn Floor.renumbered(self, id: Int) -> Floor {
+  match self {
+    :idle | :adjourned => panic("there are no items")
+    :main(motion) => :main(Motion { ..motion, id })
+    :primary(motion, primary) =>
+      :primary(Motion { ..motion, id }, Amendment { ..primary, id: id + 1 })
+    :secondary(motion, primary, secondary) => :secondary(
+      Motion { ..motion, id },
+      Amendment { ..primary, id: id + 1 },
+      Amendment { ..secondary, id: id + 2 },
+    )
+  }
+}
+
 fn Amendment.applied_to(self, target: [Text]) -> List<Text> {
   wording.splice(target, @start, @count, @wording) catch _ {
     panic("a target can't change while an amendment to it is pending")

@@ -44,6 +44,10 @@ spec fn forms_of(command: [u8]) -> [Form]? {
     return [:name, :number, :number, :name, :name, :list, :list, :list]
   }
 
+  if command == "RESUME" {
+    return [:name, :number, :name, :number, :name, :name, :list, :list, :list]
+  }
+
   if command == "ADJOURN" or command == "SHOW" or command == "ENTRY" { return [:name, :number] }
   if command == "FLOOR" or command == "WAITING" { return [:name] }
   if command == "LIST" { return [] }
@@ -121,6 +125,11 @@ spec fn is_change(fields: [[u8]], change: Change) -> Bool {
       and fields[0] == "TABLE"
       and is_number(fields[3], id)
       and is_ballot(fields[4..], ballot)
+    :resume(from, id, ballot) => fields.size == 10
+      and fields[0] == "RESUME"
+      and fields[3] == from
+      and is_number(fields[4], id)
+      and is_ballot(fields[5..], ballot)
     :adjourn => fields.size == 3 and fields[0] == "ADJOURN"
   }
 }
@@ -150,6 +159,8 @@ pub spec fn change_reply(number: Int, entry: Entry) -> [u8] {
     :voted(_, outcome, call, question) => vote_reply(number, outcome, call, question)
     :tabling(_, outcome, tabled, ballot, _) =>
       vote_reply(number, outcome, ballot.call, id_list(tabled.map(item => item.id)))
+    :resuming(_, _, outcome, new_ids, ballot, _) =>
+      vote_reply(number, outcome, ballot.call, id_list(new_ids))
   }
 }
 
@@ -173,7 +184,7 @@ pub spec fn floor_reply(latest: Int, floor: Floor) -> [u8] {
 // Whether this entry took the item off the stack, and `reply` is what SHOW then says of it.
 pub spec fn is_ending_reply(reply: [u8], id: Int, entry: Entry) -> Bool {
   match entry {
-    :opened(_) | :moved(..) | :proposed(..) => false
+    :opened(_) | :moved(..) | :proposed(..) | :resuming(..) => false
     :voted(ended, outcome, _, question) =>
       ended == id and reply == "OK {id} " + outcome_word(outcome) + " " + question
     :withdrawn(ended, _, question) => ended == id and reply == "OK {id} WITHDRAWN " + question
@@ -198,6 +209,8 @@ pub spec fn entry_text(entry: Entry) -> [u8] {
     :adjourned(lapsed) => "ADJOURNED " + id_list(lapsed.map(item => item.id))
     :tabling(id, outcome, tabled, ballot, question) =>
       "TABLING {id} " + ballot_record(outcome, tabled.map(item => item.id), ballot) + " " + question
+    :resuming(from, id, outcome, new_ids, ballot, question) =>
+      "RESUMING {from} {id} " + ballot_record(outcome, new_ids, ballot) + " " + question
   }
 }
 

@@ -1,6 +1,6 @@
 // One meeting, and the rules for changing it. Nothing here uses a port.
 import server/store
-import ./floor { Amendment, Floor, Motion }
+import ./floor { Amendment, Floor, Motion, TabledFloor }
 import ./minutes { Entry, Undecided }
 import ./names { Name }
 import ./procedure { is_edit_as_asked, is_step, refusal_of, stack, stays_within_limit }
@@ -18,10 +18,14 @@ pub type Change =
   | vote(id: Int, call: RollCall)
   | withdraw(id: Int, member: Name)
   | table(id: Int, ballot: Ballot)
+  | resume(from: Name, id: Int, ballot: Ballot)
   | adjourn
 
 pub data Proposal { mover: Name, seconder: Name, words: List<Text> }
 pub type MainProposal = Proposal where it.words.size > 0
+
+// The meeting that RESUME names as `from`, and what's waiting there under the id that it names.
+pub data Origin { meeting: Meeting, is_same_meeting: Bool, waiting: TabledFloor? }
 
 // All that the rules need to know of a meeting. The entries themselves are in state.stet.
 pub type Meeting {
@@ -32,8 +36,11 @@ pub type Meeting {
 }
   claim @floor.is_sound(@item_count)
 
+  // Each entry after the first adds at most three items, as RESUME may.
+  claim 0 <= @item_count <= 3 * (@latest - 1)
+
   // There's always room to adjourn.
-  claim 0 <= @item_count < @latest <= max_entries
+  claim @latest <= max_entries
   claim @latest < max_entries or @floor is :adjourned
 
 pub Meeting is store.Row
@@ -45,7 +52,8 @@ pub fn Meeting.open(roll: [Name]) -> Meeting {
 }
 
 // Makes a change, and returns the entry that records it, whose number is the new `latest`.
-pub fn Meeting.step(edit self, seq: Int, change: Change) -> Entry {
+// Only RESUME has an `origin`, and it has none if `from` is unknown.
+pub fn Meeting.step(edit self, seq: Int, change: Change, origin: Origin?) -> Entry {
   // **P3.** A refusal leaves the meeting as it was, and anything else takes the next entry number.
   claim if fails { identical(self, old self) }
   claim if succeeds {
@@ -53,11 +61,16 @@ pub fn Meeting.step(edit self, seq: Int, change: Change) -> Entry {
   }
 
   // A change is refused just when SPEC.md says, and with the first code that applies.
-  claim if refusal_of(old self, seq, change) is some(refusal) { fails refusal } else { succeeds }
+  claim if refusal_of(old self, seq, change, origin) is some(refusal) {
+    fails refusal
+  } else {
+    succeeds
+  }
+
   claim never panics
 
   // Each change does to the stack just what SPEC.md says, and its entry is a true record of that.
-  claim if succeeds { is_step(old self, change, self, result) }
+  claim if succeeds { is_step(old self, change, origin, self, result) }
 
   // When an amendment carries, its target changes by just what the minutes say was voted.
   claim if succeeds
@@ -112,6 +125,7 @@ pub fn Meeting.step(edit self, seq: Int, change: Change) -> Entry {
   claim if old @floor is :adjourned { fails }
   claim if old @floor is not :adjourned and seq == old @latest and change is :adjourn { succeeds }
 
+  if change is :resume(..) and origin is none { fail Refusal.no_meeting }
   if @floor is :adjourned { fail Refusal.adjourned }
   if seq != @latest { fail Refusal.stale(@latest) }
   Outcome { floor, entry } = match change {
@@ -120,6 +134,7 @@ pub fn Meeting.step(edit self, seq: Int, change: Change) -> Entry {
     :vote(id, call) => @vote(id, call)
     :withdraw(id, member) => @withdraw(id, member)
     :table(id, ballot) => @table(id, ballot)
+    :resume(from, id, ballot) => @resume(from, id, ballot, origin else panic("`from` was found"))
     :adjourn => @adjourn()
   }
 
@@ -129,6 +144,7 @@ pub fn Meeting.step(edit self, seq: Int, change: Change) -> Entry {
   @floor = floor
   @latest += 1
   if entry is :moved(..) | :proposed(..) { @item_count += 1 }
+  if entry is :resuming(_, _, _, new_ids, ..) { @item_count += new_ids.size }
   entry
 }
 
@@ -193,6 +209,23 @@ fn Meeting.table(self, id: Int, ballot: Ballot) -> Outcome {
     }
     :failed => Outcome { floor: @floor, entry: :tabling(id, :failed, [], ballot, question) }
   }
+}
+
+fn Meeting.resume(self, from: Name, id: Int, ballot: Ballot, origin: Origin) -> Outcome {
+  origin.meeting.check_exists(id)
+  tabled = origin.waiting else fail Refusal.not_tabled
+  if not origin.is_same_meeting and origin.meeting.floor is not :adjourned {
+    fail Refusal.still_open
+  }
+
+  if @floor is not :idle { fail Refusal.floor_busy }
+  voting.check_ballot(ballot, @roll)
+
+  resumed = tabled.renumbered(@item_count + 1)
+  question = pending_question(resumed, @item_count + 1)
+  result = ballot.call.result()
+  floor = if result is :carried { resumed } else { Floor.idle }
+  Outcome { floor, entry: :resuming(from, id, result, floor.pending_ids(), ballot, question) }
 }
 
 fn Meeting.adjourn(self) -> Outcome {

@@ -11,6 +11,14 @@ pub type Entry =
   | withdrawn(id: Int, member: Name, question: Text)
   | adjourned(lapsed: List<Undecided>)
   | tabling(id: Int, result: Result, tabled: List<Undecided>, ballot: Ballot, question: Text)
+  | resuming(
+    from: Name,
+    id: Int,
+    result: Result,
+    new_ids: List<Int>,
+    ballot: Ballot,
+    question: Text,
+  )
 
 // An item that was still pending at ADJOURN or TABLE. Its question is kept for SHOW.
 pub data Undecided { id: Int, question: Text }
@@ -21,7 +29,7 @@ pub data Ending { id: Int, status: Text, question: Text }
 // Returns the items that this entry took off the stack.
 pub fn Entry.endings(self) -> List<Ending> {
   match self {
-    :opened(_) | :moved(..) | :proposed(..) => []
+    :opened(_) | :moved(..) | :proposed(..) | :resuming(..) => []
     :voted(id, result, _, question) => [Ending { id, status: result.code, question }]
     :withdrawn(id, _, question) => [Ending { id, status: "WITHDRAWN", question }]
     :adjourned(lapsed) =>
@@ -46,6 +54,8 @@ pub fn Entry.text(self) -> Text {
       ids = list_text(tabled.map(item => item.id))
       "TABLING {id} {result.code} {ids} {ballot_text(ballot)} {question}"
     }
+    :resuming(from, id, result, new_ids, ballot, question) =>
+      "RESUMING {from} {id} {result.code} {list_text(new_ids)} {ballot_text(ballot)} {question}"
   }
 }
 

@@ -29,6 +29,7 @@ table forms_of(command: Str) -> Str? {
   "VOTE"     => "wnnlll"
   "WITHDRAW" => "wnnw"
   "TABLE"    => "wnnwwlll"
+  "RESUME"   => "wnwnwwlll"
   "ADJOURN"  => "wn"
   "FLOOR"    => "w"
   "SHOW"     => "wn"
@@ -92,11 +93,21 @@ fn Model.answer(edit self, line: Str) -> Text {
     return meeting.query(command, fields[1..])
   }
 
+  refuse_if(command == "RESUME" and not @meetings.has(fields[2]), "NO_MEETING")
   refuse_if(meeting.is_adjourned, "ADJOURNED")
   refuse_if(number(fields[1]) != meeting.entries.size, "STALE {meeting.entries.size}")
-  details = meeting.change(command, fields[2..])
+  details = if command == "RESUME" {
+    meeting.resume(@meetings[fields[2]], fields[0] == fields[2], fields[2..])
+  } else {
+    meeting.change(command, fields[2..])
+  }
+
   refuse_if(meeting.entries.size == 2_000 and command != "ADJOURN", "FULL")
   @meetings[fields[0]] = meeting
+  if command == "RESUME" and not meeting.stack.is_empty() {
+    @meetings[fields[2]].hand_over(number(fields[3]), fields[0], meeting.stack)
+  }
+
   "{meeting.entries.size}{details}"
 }
 
@@ -197,6 +208,36 @@ fn ModelMeeting.table(edit self, fields: [Text]) -> Text {
 
   @entries.push("TABLING {fields[0]} {result} {ids} {fields[1..].join(" ")} {question}")
   " {result} {counts} {ids}"
+}
+
+fn ModelMeeting.resume(edit self, from: ModelMeeting, is_same: Bool, fields: [Text]) -> Text {
+  id = number(fields[1])
+  refuse_if(id == 0 or id > from.item_count, "NO_ITEM")
+  tabled = from.waiting.first_where(stack => stack[0].id == id)
+    else fail Refused { code: "NOT_TABLED" }
+  refuse_if(not is_same and not from.is_adjourned, "STILL_OPEN")
+  refuse_if(not @stack.is_empty(), "FLOOR_BUSY")
+
+  (result, counts) = @count_votes(fields[2..4], fields[4..])
+  if result == "CARRIED" {
+    for item in tabled {
+      @item_count += 1
+      @stack.push(Item { ..item, id: @item_count })
+    }
+  }
+
+  (ids, question) = (@pending_ids(), tabled[0].words.join(" "))
+  @entries.push("RESUMING {fields[0]} {id} {result} {ids} {fields[2..].join(" ")} {question}")
+  " {result} {counts} {ids}"
+}
+
+// Notes that the motion `id` and its amendments have become these items of the meeting `name`.
+fn ModelMeeting.hand_over(edit self, id: Int, name: Str, resumed: [Item]) {
+  at = @waiting.find_where(stack => stack[0].id == id) else panic("it was waiting")
+  for i, item in @waiting.remove(at) {
+    question = @settled[item.id].trim_prefix("TABLED ")
+    @settled[item.id] = "RESUMED {name} {resumed[i].id} {question}"
+  }
 }
 
 fn ModelMeeting.push(

@@ -1,7 +1,7 @@
 // SPEC.md's rules, restated for the claims to use. They see the floor as a plain stack, and call
 // none of the server's code, so that a slip there can't change them too.
 import ./floor { Amendment, Floor, Motion }
-import ./meeting { Change, Meeting, Proposal }
+import ./meeting { Change, Meeting, Origin, Proposal }
 import ./minutes { Entry, Undecided }
 import ./names { Name }
 import ./refusal { Refusal }
@@ -79,8 +79,9 @@ spec fn quoted(words: [Text]) -> [u8] { `"` + words.join(" ") + `"` }
 
 // ## When a change is refused
 
-// The first of SPEC.md's failures 8 to 20 that applies, or none if the change has to be accepted.
-pub spec fn refusal_of(meeting: Meeting, seq: Int, change: Change) -> Refusal? {
+// The first of SPEC.md's failures 7 to 20 that applies, or none if the change has to be accepted.
+pub spec fn refusal_of(meeting: Meeting, seq: Int, change: Change, origin: Origin?) -> Refusal? {
+  if change is :resume(..) and origin is none { return :no_meeting }
   if meeting.floor is :adjourned { return :adjourned }
   if seq != meeting.latest { return :stale(meeting.latest) }
 
@@ -95,8 +96,14 @@ pub spec fn refusal_of(meeting: Meeting, seq: Int, change: Change) -> Refusal? {
     }
   }
 
+  if change is :resume(_, id, _) and origin is some(from) {
+    if id < 1 or id > from.meeting.item_count { return :no_item }
+    if from.waiting is none { return :not_tabled }
+    if not (from.is_same_meeting or from.meeting.floor is :adjourned) { return :still_open }
+  }
+
   refusal = match change {
-    :move(_) if items.size > 0 => return :floor_busy
+    :move(_) | :resume(..) if items.size > 0 => return :floor_busy
     :move(proposal) => proposal_refusal(proposal, roll)
     :amend(..) if items.size == 3 => return :too_deep
     :amend(_, start, count, proposal) => {
@@ -105,7 +112,7 @@ pub spec fn refusal_of(meeting: Meeting, seq: Int, change: Change) -> Refusal? {
     }
     :vote(_, call) => roll_call_refusal(call, roll)
     :withdraw(_, member) => withdrawal_refusal(member, roll, items)
-    :table(_, ballot) => ballot_refusal(ballot, roll)
+    :table(_, ballot) | :resume(_, _, ballot) => ballot_refusal(ballot, roll)
     :adjourn => return none
   }
 
@@ -163,7 +170,13 @@ pub spec fn is_within_limit(words: [Text]) -> Bool { words.join(" ").size <= 4_0
 
 // Whether this change turns `before` into `after`, and `entry` is its true record. This leaves no
 // choice in any part of either.
-pub spec fn is_step(before: Meeting, change: Change, after: Meeting, entry: Entry) -> Bool {
+pub spec fn is_step(
+  before: Meeting,
+  change: Change,
+  origin: Origin?,
+  after: Meeting,
+  entry: Entry,
+) -> Bool {
   (was, now) = (stack(before.floor), stack(after.floor))
   new_id = before.item_count + 1
   is_recorded = match change {
@@ -175,14 +188,22 @@ pub spec fn is_step(before: Meeting, change: Change, after: Meeting, entry: Entr
     :vote(id, call) => records_vote(was, id, call, now, entry)
     :withdraw(id, member) => records_withdrawal(was, id, member, now, entry)
     :table(id, ballot) => records_tabling(was, id, ballot, now, entry)
+    :resume(from, id, ballot) => origin?.waiting is some(tabled)
+      and was.size == 0
+      and records_resumption(new_id, from, id, ballot, stack(tabled), now, entry)
     :adjourn => records_adjournment(was, entry)
+  }
+
+  new_item_count = match change {
+    :move(_) | :amend(..) => 1
+    :resume(..) => now.size
+    :vote(..) | :withdraw(..) | :table(..) | :adjourn => 0
   }
 
   is_recorded
     and after.roll == before.roll
     and after.latest == before.latest + 1
-    and after.item_count
-      == (if change is :move(_) | :amend(..) { new_id } else { before.item_count })
+    and after.item_count == before.item_count + new_item_count
     and (after.floor is :adjourned) == (change is :adjourn)
 }
 
@@ -244,6 +265,30 @@ spec fn records_tabling(was: [Item], id: Int, ballot: Ballot, now: [Item], entry
       lists_all(tabled, was) and now.size == 0
     } else {
       tabled.size == 0 and now == was
+    }
+}
+
+// R14 and R16. If it carries, the tabled items are pending, and only their ids are different.
+// Otherwise none is. The entry lists those that are.
+spec fn records_resumption(
+  new_id: Int,
+  from: Name,
+  id: Int,
+  ballot: Ballot,
+  tabled: [Item],
+  now: [Item],
+  entry: Entry,
+) -> Bool {
+  is_carried = ballot.call.ayes.size > ballot.call.noes.size
+  entry is :resuming(old_meeting, old_id, outcome, new_ids, recorded_ballot, question)
+    and (old_meeting, old_id) == (from, id)
+    and recorded_ballot == ballot
+    and (outcome is :carried) == is_carried
+    and is_question(question, tabled, 0)
+    and now.size == (if is_carried { tabled.size } else { 0 })
+    and new_ids.size == now.size
+    and every at, item in now {
+      item == Item { ..tabled[at], id: new_id + at } and new_ids[at] == item.id
     }
 }
 

@@ -57,6 +57,11 @@ pub fn parse(line: [u8]) -> Request {
       check_count(arguments, 8)
       change_request(arguments, :table(parse_number(arguments[2]), parse_ballot(arguments[3..])))
     }
+    "RESUME" => {
+      check_count(arguments, 9)
+      (from, id) = (parse_name(arguments[2]), parse_number(arguments[3]))
+      change_request(arguments, :resume(from, id, parse_ballot(arguments[4..])))
+    }
     "ADJOURN" => {
       check_count(arguments, 2)
       change_request(arguments, :adjourn)

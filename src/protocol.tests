@@ -26,6 +26,9 @@ test "fields are counted before their forms are checked" {
     ("TABLE june x 1 ann bob - -", "ERR MISSING"),
     ("TABLE june 1 1 ann bob - - - -", "ERR MALFORMED"),
     ("TABLE june 1 1 ann - - - -", "ERR MALFORMED"),
+    ("RESUME june x may 1 ann bob - -", "ERR MISSING"),
+    ("RESUME june 1 may 1 ann bob - - - -", "ERR MALFORMED"),
+    ("RESUME june 1 May 1 ann bob - - -", "ERR MALFORMED"),
     ("ADJOURN june", "ERR MISSING"),
     ("ADJOURN june 1 1", "ERR MALFORMED"),
     ("FLOOR", "ERR MISSING"),

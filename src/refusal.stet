@@ -10,9 +10,11 @@ pub type Refusal =
   | stale(latest: Int)
   | no_item
   | no_entry
+  | not_tabled
   | not_pending
   | amendment_pending(top: Int)
   | not_main
+  | still_open
   | floor_busy
   | too_deep
   | not_member
@@ -37,9 +39,11 @@ pub fn Refusal.code(self) -> Text {
     :stale(latest) => "STALE {latest}"
     :no_item => "NO_ITEM"
     :no_entry => "NO_ENTRY"
+    :not_tabled => "NOT_TABLED"
     :not_pending => "NOT_PENDING"
     :amendment_pending(top) => "AMENDMENT_PENDING {top}"
     :not_main => "NOT_MAIN"
+    :still_open => "STILL_OPEN"
     :floor_busy => "FLOOR_BUSY"
     :too_deep => "TOO_DEEP"
     :not_member => "NOT_MEMBER"

@@ -2,7 +2,7 @@
 import server/saved_state
 import server/store
 import ./floor { TabledFloor }
-import ./meeting { Change, Meeting }
+import ./meeting { Change, Meeting, Origin }
 import ./minutes { Ending, Entry }
 import ./names { Name }
 import ./procedure { is_step, refusal_of, stack, stays_within_limit }
@@ -19,14 +19,19 @@ EntryIndexes is store.Indexes<(Name, Int), Entry> {
   }
 }
 
+// Where a tabled motion went: its meeting and id there. Its amendments took the next ids.
+pub data Destination { meeting: Name, id: Int }
+
 // A meeting's entries are rows of their own, so that a change doesn't write the earlier ones again.
 pub type State {
   meetings: store.Table<Name, Meeting, store.OnDisk> = store.Table(),
   minutes: store.Table<(Name, Int), Entry, store.OnDisk, EntryIndexes> = store.Table(),
   names: store.Table<Int, Name> = store.Table(),  // The meetings, in the order opened.
 
-  // The motions that are tabled and not yet resumed, by their meeting and id.
+  // Each tabled motion is in one of these two, under the meeting and id that it had when tabled.
+  // They're apart from the meeting's row, which never changes once it has adjourned.
   waiting: store.Table<(Name, Int), TabledFloor, store.OnDisk> = store.Table(),
+  resumed: store.Table<(Name, Int), Destination, store.OnDisk> = store.Table(),
 }
 
 pub State is store.Tables
@@ -101,6 +106,8 @@ pub fn State.open(edit self, name: Name, roll: [Name]) -> Entry {
 
 // Makes any change but OPEN, and returns the entry that it added.
 pub fn State.step(edit self, name: Name, seq: Int, change: Change) -> Entry {
+  spec origin = (old self).stored_origin(name, change)
+
   // **P3.** A refusal changes nothing. Otherwise the minutes are the old ones plus this one entry.
   claim if fails { identical(self, old self) }
   claim if succeeds {
@@ -120,7 +127,7 @@ pub fn State.step(edit self, name: Name, seq: Int, change: Change) -> Entry {
   // It's refused just when SPEC.md says, going by the stored meeting.
   claim match (old @meetings).row(name) {
     none => fails :no_meeting
-    some(before) => if refusal_of(before, seq, change) is some(refusal) {
+    some(before) => if refusal_of(before, seq, change, origin) is some(refusal) {
       fails refusal
     } else {
       succeeds
@@ -131,18 +138,30 @@ pub fn State.step(edit self, name: Name, seq: Int, change: Change) -> Entry {
   claim if succeeds {
     (old @meetings).row(name) is some(before)
       and @meetings.row(name) is some(after)
-      and is_step(before, change, after, result)
+      and is_step(before, change, origin, after, result)
   }
 
   var meeting = @meeting(name)
-  entry = meeting.step(seq, change)
+  entry = meeting.step(seq, change, @origin(name, change))
   if entry is :tabling(id, :carried, ..) {
     @waiting.insert((name, id), @meeting(name).floor)  // The stored row is still as it was.
+  }
+
+  if entry is :resuming(from, id, :carried, new_ids, ..) {
+    @waiting.remove((from, id))
+    @resumed.insert((from, id), Destination { meeting: name, id: new_ids[0] })
   }
 
   @minutes.insert((name, meeting.latest), entry)
   @meetings.put(name, meeting)
   entry
+}
+
+// Looks up what a RESUME in the meeting `name` asks for.
+fn State.origin(self, name: Name, change: Change) -> Origin? {
+  :resume(from, id, _) = change else return none
+  meeting = try @meetings.get(from)
+  Origin { meeting, is_same_meeting: from == name, waiting: @waiting.get((from, id)) }
 }
 
 pub fn State.meeting(self, name: Name) -> Meeting {
@@ -162,15 +181,21 @@ pub fn State.waiting_ids(self, name: Name) -> List<Int> {
   @waiting.keys_in(:under(name)).map(key => key.1)
 }
 
-// Returns how an item left the stack, which it must have done.
+// Returns how an item left the stack, which it must have done, and where it went if it was resumed.
 pub fn State.ending(self, name: Name, id: Int) -> Ending {
   ((_, number), _) = @minutes.find(it => it.ended_item, (name, id))
     else panic("an item leaves the stack only by an entry")
 
   // A proof knows nothing of an index on disk, so the entry is read by its key.
   entry = @minutes.get((name, number)) else panic("the index names a missing entry")
-  entry.endings().first_where(ending => ending.id == id)
-    else panic("the index names the wrong entry")
+  endings = entry.endings()
+  place =
+    endings.find_where(ending => ending.id == id) else panic("the index names the wrong entry")
+  if entry is :tabling(motion_id, ..) and @resumed.get((name, motion_id)) is some(to) {
+    return Ending { ..endings[place], status: "RESUMED {to.meeting} {to.id + place}" }
+  }
+
+  endings[place]
 }
 
 // ## The rows, for other modules' claims
@@ -179,6 +204,14 @@ pub spec fn State.stored_meeting(self, name: Name) -> Meeting? { @meetings.row(n
 
 pub spec fn State.stored_entry(self, name: Name, number: Int) -> Entry? {
   @minutes.row((name, number))
+}
+
+pub spec fn State.stored_origin(self, name: Name, change: Change) -> Origin? {
+  if change is :resume(from, id, _) and @meetings.row(from) is some(meeting) {
+    Origin { meeting, is_same_meeting: from == name, waiting: @waiting.row((from, id)) }
+  } else {
+    none
+  }
 }
 
 pub spec fn State.stored_names(self) -> [Name] { @names.entries().map(row => row.1) }

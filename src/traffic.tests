@@ -20,7 +20,7 @@ fn well_formed_request(edit rng: Rng, model: Model) -> Text {
   id = usually(edit rng, top?.id else meeting.item_count)
   movers = pick(edit rng, ["ann bob", "ann bob", "bob cy", "cy ann", "di bob", "ann ann"])
   size = top?.words.size else 0
-  match rng.below(113) {
+  match rng.below(130) {
     0 => "ADJOURN {head}"
     1 => "OPEN {name} {roll}"
     2 => "LIST"
@@ -35,11 +35,22 @@ fn well_formed_request(edit rng: Rng, model: Model) -> Text {
     80..=94 => "VOTE {head} {id} {roll_call(edit rng, meeting)}"
     95..=104 => {
       main_id = usually(edit rng, meeting.stack.first()?.id else meeting.item_count)
-      "TABLE {head} {main_id} {movers} {roll_call(edit rng, meeting)}"
+      "TABLE {head} {if rng.below(4) == 0 { id } else { main_id }} {movers} {roll_call(edit rng, meeting)}"
     }
     105..=107 => "WAITING {name}"
+    108..=124 =>
+      "RESUME {head} {tabled_motion(edit rng, model, name)} {movers} {roll_call(edit rng, meeting)}"
     else => "WITHDRAW {head} {id} {pick(edit rng, ["ann", "bob", "di"])}"
   }
+}
+
+// A meeting and an id, which mostly name a motion that's waiting there, if any is.
+fn tabled_motion(edit rng: Rng, model: Model, name: Str) -> Text {
+  names = model.meetings.keys()
+  from = if rng.below(2) == 0 { copy name } else { names[rng.below(names.size)] }
+  meeting = model.meetings[from]
+  id = rng.choice(meeting.waiting.map(stack => stack[0].id)) else meeting.item_count
+  "{if rng.below(50) == 0 { "unopened" } else { from }} {usually(edit rng, id)}"
 }
 
 fn pick(edit rng: Rng, choices: [Str]) -> Text { choices[rng.below(choices.size)] }
