@@ -51,6 +51,67 @@ test "a motion is amended twice over, voted, and found in the minutes after a re
   })
 }
 
+test "a motion is tabled in one meeting, and resumed in the next after a restart" {
+  scenarios.run(main, () => {
+    expect ask("a", "OPEN june ann,bob,cy") == "OK 1"
+    for id in 1..=3 {
+      expect ask("a", "MOVE june {2 * id - 1} ann bob Buy buses") == "OK {2 * id} {id}"
+      expect ask("a", "WITHDRAW june {2 * id} {id} ann") == "OK {2 * id + 1}"
+    }
+
+    expect ask("a", "MOVE june 7 ann bob Repave Mill Road") == "OK 8 4"
+    expect ask("a", "AMEND june 8 4 bob cy 2 1 High") == "OK 9 5"
+    expect ask("a", "TABLE june 9 4 cy ann ann,cy bob -") == "OK 10 CARRIED 2 1 0 4,5"
+    expect ask("a", "ADJOURN june 10") == "OK 11"
+
+    power_loss()
+    start([])
+    expect ask("b", "OPEN july ann,cy,dee") == "OK 1"
+    expect ask("b", "RESUME july 1 june 4 dee ann ann,dee - cy") == "OK 2 CARRIED 2 0 1 1,2"
+    expect ask("b", "SHOW june 5") == `OK 5 RESUMED july 2 AT 2 STRIKE 1 "Mill" INSERT "High"`
+    expect ask("b", "ENTRY july 2")
+      == "OK 2 RESUMING june 4 CARRIED 1,2 dee ann ann,dee - cy Repave Mill Road"
+  })
+}
+
+test "when several meetings resume one motion at once, just one gets it (P7)" {
+  scenarios.run(main, () => {
+    var model = model_with_a_tabled_motion()
+    for request in ["OPEN july ann,bob", "OPEN august ann,bob"] {
+      expect ask("setup", request) == model.reply(request)
+    }
+
+    requests = [
+      "RESUME june 1 may 1 ann bob ann,bob - -",
+      "RESUME july 1 may 1 ann bob ann,bob - -",
+      "RESUME august 1 may 1 ann bob ann,bob - -",
+    ]
+    replies = simulate(only: [], () => tasks.map(requests, request => ask(request, request)))
+
+    winner = replies.find("OK 2 CARRIED 2 0 0 1,2") else panic("no meeting got it")
+    expect replies.count(reply => reply == "ERR NOT_TABLED") == requests.size - 1
+    expect model.reply(requests[winner]) == replies[winner]
+    expect_state_of(model)
+  })
+}
+
+// In the server and a new model, leaves an amended motion waiting in may, and june open and idle.
+fn model_with_a_tabled_motion() -> Model {
+  var model = Model {}
+  for request in [
+    "OPEN may ann,bob",
+    "MOVE may 1 ann bob Buy två buses",
+    "AMEND may 2 1 bob ann 2 1 tre",
+    "TABLE may 3 1 ann bob ann,bob - -",
+    "ADJOURN may 4",
+    "OPEN june ann,bob",
+  ] {
+    expect ask("setup", request) == model.reply(request)
+  }
+
+  model
+}
+
 test "when several connections vote at once, one gets OK and the rest get STALE (P6)" {
   scenarios.run(main, () => {
     expect ask("clerk", "OPEN june ann,bob,cy") == "OK 1"
@@ -241,6 +302,7 @@ test "whatever fails, a change is whole or absent, and one that got OK is kept (
 
     (change, probe) = each(
       ("VOTE june 3 2 bob,ann - -", "ENTRY june 4"),
+      ("TABLE june 3 1 ann bob bob,ann - -", "ENTRY june 4"),
       ("ADJOURN june 3", "ENTRY june 4"),
       ("OPEN july cy", "ENTRY july 1"),
     )
@@ -255,6 +317,30 @@ test "whatever fails, a change is whole or absent, and one that got OK is kept (
 
     // Whichever it was, it stays so after another change and a power failure.
     expect ask("prober", "OPEN august di") == model.reply("OPEN august di")
+    power_loss()
+    start([])
+    expect_state_of(model)
+  })
+}
+
+test "whatever fails during RESUME, the motion is in just one place (P7)" {
+  scenarios.run(main, () => {
+    var model = model_with_a_tabled_motion()
+    resume = "RESUME june 1 may 1 ann bob ann,bob - -"
+    reply = simulate(() => ask("writer", resume))
+
+    if ask("prober", "FLOOR june") == "OK 1 IDLE -" {
+      expect reply == ""
+    } else {
+      expected = model.reply(resume)
+      expect reply == expected or reply == ""
+    }
+
+    // Another meeting gets it exactly if june didn't.
+    for request in ["OPEN july ann,bob", "RESUME july 1 may 1 ann bob ann,bob - -"] {
+      expect ask("prober", request) == model.reply(request)
+    }
+
     power_loss()
     start([])
     expect_state_of(model)
@@ -392,6 +478,9 @@ test "a valid first request isn't taken for a web page's, whatever its last word
     expect ask("a", "OPEN june ann,bob") == "OK 1"
     expect send("b", "MOVE june 1 ann bob Use HTTP/1.1\r\n") == "OK 2 1\n"
     expect send("c", "AMEND june 2 1 ann bob 2 1 / HTTP/1.0\r\n") == "OK 3 2\n"
+    expect ask("d", "TABLE june 3 1 ann bob ann,bob - -") == "OK 4 CARRIED 2 0 0 1,2"
+    expect ask("e", "WAITING june") == "OK 1"
+    expect ask("f", "RESUME june 4 june 1 ann bob ann,bob - -") == "OK 5 CARRIED 2 0 0 3,4"
   })
 }
 
