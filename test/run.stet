@@ -11,10 +11,13 @@ fn main() {
   fill_server()
   fill_meeting()
   vote_from_many_connections()
+  table_many_motions()
+  resume_from_many_meetings()
   _ = exec.stop(server, :kill, 10s)
 
   restarted = start_server()
   check_what_was_saved()
+  check_what_was_tabled()
   if exec.stop(restarted, :term, 10s) is not :exited(0) { panic("the server didn't stop cleanly") }
 }
 
@@ -56,6 +59,50 @@ fn vote_from_many_connections() {
   }
 }
 
+// Fills meeting 2 with tabled motions of the longest wording, and adjourns it. The first has two
+// such amendments, whose ids are 2 and 3.
+fn table_many_motions() {
+  (meeting, movers) = (name(2), "{name(0)} {name(1)}")
+  var exchanges: List<(Text, Text)> = [
+    ("MOVE {meeting} 1 {movers} {longest_wording(1)}", "OK 2 1"),
+    ("AMEND {meeting} 2 1 {movers} 1 2000 {longest_wording(2)}", "OK 3 2"),
+    ("AMEND {meeting} 3 2 {movers} 1 2000 {longest_wording(3)}", "OK 4 3"),
+    ("TABLE {meeting} 4 1 {longest_ballot()}", "OK 5 CARRIED 100 0 0 1,2,3"),
+  ]
+  for id in 4..=1_000 {
+    seq = 2 * id - 3
+    exchanges.push(("MOVE {meeting} {seq} {movers} {longest_wording(id)}", "OK {seq + 1} {id}"))
+    exchanges.push(
+      ("TABLE {meeting} {seq + 1} {id} {longest_ballot()}", "OK {seq + 2} CARRIED 100 0 0 {id}")
+    )
+  }
+
+  exchanges.push(("ADJOURN {meeting} 1999", "OK 2000"))
+  expect_replies(exchanges)
+}
+
+fn resume_from_many_meetings() {
+  replies =
+    tasks.map_index(100, i => send(["RESUME {name(100 + i)} 1 {name(2)} 4 {longest_ballot()}"])[0])
+  accepted = replies.count(reply => reply == "OK 2 CARRIED 100 0 0 1")
+  if accepted != 1 or replies.count(reply => reply == "ERR NOT_TABLED") != 99 {
+    panic("one meeting should get the motion, and the rest NOT_TABLED")
+  }
+}
+
+fn check_what_was_tabled() {
+  (from, meeting, ballot) = (name(2), name(3), longest_ballot())
+  expect_replies([
+    ("WAITING {from}", "OK 1,{List.filled_by(996, i => "{i + 5}").join(",")}"),
+    ("SHOW {from} 1000", "OK 1000 TABLED {longest_wording(1_000)}"),
+    ("RESUME {meeting} 1 {from} 4 {ballot}", "ERR NOT_TABLED"),
+    ("RESUME {meeting} 1 {from} 1 {ballot}", "OK 2 CARRIED 100 0 0 1,2,3"),
+    ("ENTRY {meeting} 2", "OK 2 RESUMING {from} 1 CARRIED 1,2,3 {ballot} {longest_wording(1)}"),
+    ("SHOW {meeting} 3", "OK 3 PENDING {question(3)}"),
+    ("SHOW {from} 3", "OK 3 RESUMED {meeting} 3 {question(3)}"),
+  ])
+}
+
 fn check_what_was_saved() {
   (meeting, roll) = (name(0), longest_roll())
   var exchanges: List<(Text, Text)> = [
@@ -81,6 +128,8 @@ fn check_what_was_saved() {
 fn name(number: Int) -> Text { "n{number.zero_pad(31)}" }
 
 fn longest_roll() -> Text { List.filled_by(100, i => name(i)).join(",") }
+
+fn longest_ballot() -> Text { "{name(0)} {name(1)} {longest_roll()} - -" }
 
 // This has 2,000 words in 4,000 bytes, and is different for each id.
 fn longest_wording(id: Int) -> Text {
