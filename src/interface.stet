@@ -7,6 +7,7 @@ import ./names { Name }
 import ./procedure { stack }
 import ./protocol { Request }
 import ./refusal { Refusal }
+import ./state { Destination }
 import ./voting { Ballot, Result, RollCall }
 
 // ## Which lines are requests
@@ -181,8 +182,9 @@ pub spec fn floor_reply(latest: Int, floor: Floor) -> [u8] {
   "OK {latest} {state} " + id_list(items.map(item => item.id))
 }
 
-// Whether this entry took the item off the stack, and `reply` is what SHOW then says of it.
-pub spec fn is_ending_reply(reply: [u8], id: Int, entry: Entry) -> Bool {
+// Whether this entry took the item off the stack, and `reply` is what SHOW then says of it. If the
+// entry tabled a motion that has been resumed since, `destination` is where that went.
+pub spec fn is_ending_reply(reply: [u8], id: Int, entry: Entry, destination: Destination?) -> Bool {
   match entry {
     :opened(_) | :moved(..) | :proposed(..) | :resuming(..) => false
     :voted(ended, outcome, _, question) =>
@@ -191,8 +193,14 @@ pub spec fn is_ending_reply(reply: [u8], id: Int, entry: Entry) -> Bool {
     :adjourned(lapsed) => any item in lapsed {
       item.id == id and reply == "OK {id} LAPSED " + item.question
     }
-    :tabling(_, _, tabled, ..) => any item in tabled {
-      item.id == id and reply == "OK {id} TABLED " + item.question
+    :tabling(_, _, tabled, ..) => any at, item in tabled {
+      item.id == id
+        and if destination is some(to) {
+          reply
+            == "OK {id} RESUMED {to.meeting} " + signed_decimal(to.id + at) + " " + item.question
+        } else {
+          reply == "OK {id} TABLED " + item.question
+        }
     }
   }
 }
@@ -231,6 +239,6 @@ pub spec fn name_list(names: [Name]) -> [u8] {
   if names.size == 0 { "-" } else { names.join(",") }
 }
 
-spec fn id_list(ids: [Int]) -> [u8] {
+pub spec fn id_list(ids: [Int]) -> [u8] {
   if ids.size == 0 { "-" } else { ids.map(id => signed_decimal(id)).join(",") }
 }

@@ -95,6 +95,12 @@ pub fn Meeting.step(edit self, seq: Int, change: Change, origin: Origin?) -> Ent
   // No vote counts without a quorum of this meeting's roll, or with a stranger or a repeat in it.
   claim if succeeds and result is :voted(_, _, call, _) { is_quorum(call, @roll) }
 
+  // **P9.** The same goes for a vote to table or resume. Without a majority, it moves nothing.
+  claim if succeeds and result is :tabling(_, _, _, ballot, _) | :resuming(_, _, _, _, ballot, _) {
+    is_quorum(ballot.call, @roll)
+      and (ballot.call.ayes.size > ballot.call.noes.size or @floor == old @floor)
+  }
+
   // Only its mover withdraws an item (R11).
   claim if succeeds and result is :withdrawn(id, member, _) {
     any item in stack(old @floor) { item.id == id and item.mover == member }
@@ -119,7 +125,10 @@ pub fn Meeting.step(edit self, seq: Int, change: Change, origin: Origin?) -> Ent
   }
 
   // No wording ever passes 4,000 bytes, even when an amendment is applied.
-  claim if stays_within_limit(stack(old @floor)) { stays_within_limit(stack(@floor)) }
+  claim if stays_within_limit(stack(old @floor))
+      and (if origin?.waiting is some(tabled) { stays_within_limit(stack(tabled)) }) {
+    stays_within_limit(stack(@floor))
+  }
 
   // An open meeting can always be adjourned, and an adjourned one never changes.
   claim if old @floor is :adjourned { fails }

@@ -1,5 +1,5 @@
 // Answers the requests that only read.
-import ./interface { entry_text, floor_reply, is_ending_reply, name_list }
+import ./interface { entry_text, floor_reply, id_list, is_ending_reply, name_list }
 import ./minutes { list_text }
 import ./procedure { is_question, stack }
 import ./protocol { Query }
@@ -38,10 +38,17 @@ pub fn run(state: State, query: Query) -> Text {
       and stack(meeting.floor).find_where(item => item.id == id) is none {
     if 1 <= id <= meeting.item_count {
       succeeds and any number: Int {
-        state.stored_entry(name, number) is some(entry) and is_ending_reply(result, id, entry)
+        state.stored_entry(name, number) is some(entry)
+          and is_ending_reply(result, id, entry, state.stored_destination(name, entry))
       }
     } else {
       fails :no_item
+    }
+  }
+
+  claim if query is :waiting(name) and state.stored_meeting(name) is not none {
+    succeeds and any ids: List<Int> {
+      state.are_waiting_ids(name, ids) and result == "OK " + id_list(ids)
     }
   }
 

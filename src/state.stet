@@ -141,6 +141,26 @@ pub fn State.step(edit self, name: Name, seq: Int, change: Change) -> Entry {
       and is_step(before, change, origin, after, result)
   }
 
+  // A carried TABLE makes the floor wait, and a carried RESUME notes where its motion went. No
+  // other motion that was tabled is touched.
+  claim if succeeds {
+    match result {
+      :tabling(id, :carried, ..) => (old @waiting).row((name, id)) is none
+        and @waiting.row((name, id)) is some(tabled)
+        and (old @meetings).row(name)?.floor == some(tabled)
+        and @waiting.differs_only_at(old @waiting, (name, id))
+        and identical(@resumed, old @resumed)
+      :resuming(from, id, :carried, new_ids, ..) => @waiting.row((from, id)) is none
+        and @waiting.differs_only_at(old @waiting, (from, id))
+        and (old @resumed).row((from, id)) is none
+        and @resumed.row((from, id)) is some(to)
+        and to.meeting == name
+        and new_ids.first() == some(to.id)
+        and @resumed.differs_only_at(old @resumed, (from, id))
+      else => identical(@waiting, old @waiting) and identical(@resumed, old @resumed)
+    }
+  }
+
   var meeting = @meeting(name)
   entry = meeting.step(seq, change, @origin(name, change))
   if entry is :tabling(id, :carried, ..) {
@@ -177,6 +197,9 @@ pub fn State.entry(self, name: Name, number: Int) -> Entry {
 
 // One motion is pending at a time and ids rise, so the order of the keys is the order tabled.
 pub fn State.waiting_ids(self, name: Name) -> List<Int> {
+  claim if @meetings.row(name) is none { fails :no_meeting } else { succeeds }
+  claim if succeeds { @are_waiting_ids(name, result) }
+
   if not @meetings.has(name) { fail Refusal.no_meeting }
   @waiting.keys_in(:under(name)).map(key => key.1)
 }
@@ -212,6 +235,17 @@ pub spec fn State.stored_origin(self, name: Name, change: Change) -> Origin? {
   } else {
     none
   }
+}
+
+// Where the motion that this entry tabled has gone, if it has been resumed.
+pub spec fn State.stored_destination(self, name: Name, entry: Entry) -> Destination? {
+  if entry is :tabling(id, ..) { @resumed.row((name, id)) } else { none }
+}
+
+// Whether these are the ids of all the motions that wait in this meeting, lowest first.
+pub spec fn State.are_waiting_ids(self, name: Name, ids: [Int]) -> Bool {
+  (every at in 1..ids.size { ids[at - 1] < ids[at] })
+    and every id: Int { ids.has(id) == (@waiting.row((name, id)) is not none) }
 }
 
 pub spec fn State.stored_names(self) -> [Name] { @names.entries().map(row => row.1) }
@@ -253,6 +287,7 @@ spec fn State.keeps_order_of(self, before: State) -> Bool {
 // What's true of all the stored data. A new server starts so, and every save keeps it so.
 pub spec fn State.is_valid(self) -> Bool {
   @meetings_are_within_limits()
+    and @waiting_motions_are_within_limits()
     and @minutes_have_no_gaps()
     and @ids_are_never_reused()
     and @items_end_once()
@@ -271,6 +306,14 @@ spec fn State.meetings_are_within_limits(self) -> Bool {
   }
 }
 
+spec fn State.waiting_motions_are_within_limits(self) -> Bool {
+  every name: Name {
+    every id: Int {
+      if @waiting.row((name, id)) is some(tabled) { stays_within_limit(stack(tabled)) }
+    }
+  }
+}
+
 // R2. A meeting's entries are numbered from 1 to its latest, and there are no others.
 spec fn State.minutes_have_no_gaps(self) -> Bool {
   every name: Name {
@@ -285,18 +328,28 @@ spec fn State.minutes_have_no_gaps(self) -> Bool {
 spec fn State.ids_are_never_reused(self) -> Bool {
   every name: Name {
     every number: Int {
-      if @new_id_at(name, number) is some(id) {
-        @meetings.row(name) is some(meeting)
-          and 1 <= id <= meeting.item_count
-          and every earlier in 1..number { (@new_id_at(name, earlier) else 0) < id }
+      every id: Int {
+        if @adds_at(name, number, id) {
+          @meetings.row(name) is some(meeting)
+            and 1 <= id <= meeting.item_count
+            and every earlier in 1..number {
+              every earlier_id: Int {
+                if @adds_at(name, earlier, earlier_id) { earlier_id < id }
+              }
+            }
+        }
       }
     }
   }
 }
 
-// The id of the item that this entry put on the stack, if it did.
-spec fn State.new_id_at(self, name: Name, number: Int) -> Int? {
-  if @minutes.row((name, number)) is some(:moved(id, ..) | :proposed(id, ..)) { id } else { none }
+// Whether this entry put the item on the stack.
+spec fn State.adds_at(self, name: Name, number: Int, id: Int) -> Bool {
+  match @minutes.row((name, number)) {
+    some(:moved(added, ..) | :proposed(added, ..)) => added == id
+    some(:resuming(_, _, _, new_ids, ..)) => new_ids.has(id)
+    else => false
+  }
 }
 
 // An item that was voted on, withdrawn, tabled or left to lapse isn't pending, and no other entry
