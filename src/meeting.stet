@@ -106,7 +106,7 @@ pub fn Meeting.step(edit self, seq: Int, change: Change, origin: Origin?) -> Ent
     any item in stack(old @floor) { item.id == id and item.mover == member }
   }
 
-  // Whatever comes before the meeting was moved and seconded by two of its members (R4).
+  // A new motion or amendment was moved and seconded by two of its members (R4).
   claim if succeeds
       and result is :moved(_, mover, seconder, _) | :proposed(_, _, mover, seconder, _) {
     mover != seconder and @roll.has(mover) and @roll.has(seconder)

@@ -1,12 +1,13 @@
 // The stored data. It's on disk, since the limits allow far more than fits in memory.
 import server/saved_state
 import server/store
-import ./floor { TabledFloor }
+import ./floor { Floor, TabledFloor }
 import ./meeting { Change, Meeting, Origin }
 import ./minutes { Ending, Entry }
 import ./names { Name }
-import ./procedure { is_step, refusal_of, stack, stays_within_limit }
+import ./procedure { Item, is_step, refusal_of, stack, stays_within_limit }
 import ./refusal { Refusal }
+import ./voting { Ballot, is_quorum }
 
 const max_meetings = 10_000
 
@@ -50,6 +51,7 @@ pub State is saved_state.Stored {
       proved require if before.is_valid() { after.is_valid() }
       proved require after.keeps_meetings_of(before)
       proved require after.keeps_order_of(before)
+      proved require after.keeps_tabled_motions_of(before)
     }
   }
 }
@@ -284,6 +286,53 @@ spec fn State.keeps_order_of(self, before: State) -> Bool {
   }
 }
 
+// **P7 to P9.** A motion goes from the floor to `waiting`, and from there to one floor and to
+// `resumed`, where it stays. Nothing else happens to those tables.
+spec fn State.keeps_tabled_motions_of(self, before: State) -> Bool {
+  every name: Name {
+    every id: Int {
+      (was, now) = (before.waiting.row((name, id)), @waiting.row((name, id)))
+      keeps_destination = @resumed.row((name, id)) == before.resumed.row((name, id))
+      if was is some(tabled) and now is none {
+        before.resumed.row((name, id)) is none and @has_just_resumed(before, name, id, tabled)
+      } else if was is none and now is some(tabled) {
+        keeps_destination and @has_just_tabled(before, name, id, tabled)
+      } else {
+        keeps_destination and now == was
+      }
+    }
+  }
+}
+
+// What waits is what was on the floor, and the meeting's latest entry is the vote for that.
+spec fn State.has_just_tabled(self, before: State, name: Name, id: Int, tabled: Floor) -> Bool {
+  before.meetings.row(name)?.floor == some(tabled)
+    and @meetings.row(name) is some(meeting)
+    and meeting.floor is :idle
+    and @minutes.row((name, meeting.latest)) is some(:tabling(tabled_id, :carried, _, ballot, _))
+    and tabled_id == id
+    and has_majority(ballot, meeting.roll)
+}
+
+// What waited is on a floor that was idle, in the same order and with only its ids changed. That
+// meeting's latest entry is the vote for it.
+spec fn State.has_just_resumed(self, before: State, name: Name, id: Int, tabled: Floor) -> Bool {
+  to = @resumed.row((name, id)) else return false
+  meeting = @meetings.row(to.meeting) else return false
+  (was, now) = (stack(tabled), stack(meeting.floor))
+  before.meetings.row(to.meeting)?.floor is some(:idle)
+    and now.size == was.size
+    and (every at, item in now { item == Item { ..was[at], id: to.id + at } })
+    and @minutes.row((to.meeting, meeting.latest))
+      is some(:resuming(from, resumed_id, :carried, _, ballot, _))
+    and (from, resumed_id) == (name, id)
+    and has_majority(ballot, meeting.roll)
+}
+
+spec fn has_majority(ballot: Ballot, roll: [Name]) -> Bool {
+  is_quorum(ballot.call, roll) and ballot.call.ayes.size > ballot.call.noes.size
+}
+
 // What's true of all the stored data. A new server starts so, and every save keeps it so.
 pub spec fn State.is_valid(self) -> Bool {
   @meetings_are_within_limits()
@@ -291,6 +340,9 @@ pub spec fn State.is_valid(self) -> Bool {
     and @minutes_have_no_gaps()
     and @ids_are_never_reused()
     and @items_end_once()
+    and @tabled_motions_are_in_one_place()
+    and @tabled_ids_rise()
+    and @motions_are_resumed_once()
     and @names_list_the_meetings()
 }
 
@@ -375,6 +427,60 @@ spec fn State.ends_at(self, name: Name, number: Int, id: Int) -> Bool {
     some(:voted(ended, ..) | :withdrawn(ended, ..)) => ended == id
     some(:adjourned(items) | :tabling(_, _, items, ..)) => any item in items { item.id == id }
     else => false
+  }
+}
+
+// **P7.** A motion that the minutes say was tabled is either waiting or resumed, and never both.
+// Its id is lower than any that's pending or still to come.
+spec fn State.tabled_motions_are_in_one_place(self) -> Bool {
+  every name: Name {
+    (every number: Int {
+      if @tabled_id_at(name, number) is some(id) { @was_tabled(name, id) }
+    })
+      and every id: Int {
+        if @was_tabled(name, id) {
+          (@waiting.row((name, id)) is none or @resumed.row((name, id)) is none)
+            and @meetings.row(name) is some(meeting)
+            and id <= meeting.item_count
+            and every item in stack(meeting.floor) { id < item.id }
+        }
+      }
+  }
+}
+
+spec fn State.was_tabled(self, name: Name, id: Int) -> Bool {
+  @waiting.row((name, id)) is not none or @resumed.row((name, id)) is not none
+}
+
+// The id of the main motion that this entry tabled, if it did.
+spec fn State.tabled_id_at(self, name: Name, number: Int) -> Int? {
+  if @minutes.row((name, number)) is some(:tabling(id, :carried, ..)) { id } else { none }
+}
+
+// So WAITING, which goes by id, gives the order tabled.
+spec fn State.tabled_ids_rise(self) -> Bool {
+  every name: Name {
+    every number: Int {
+      if @tabled_id_at(name, number) is some(id) {
+        every earlier in 1..number {
+          if @tabled_id_at(name, earlier) is some(earlier_id) { earlier_id < id }
+        }
+      }
+    }
+  }
+}
+
+// **P7.** Every entry that resumes a motion has the one meeting and new id that `resumed` has for
+// it. Ids are never reused, so there's only one such entry in all the minutes.
+spec fn State.motions_are_resumed_once(self) -> Bool {
+  every name: Name {
+    every number: Int {
+      if @minutes.row((name, number)) is some(:resuming(from, id, :carried, new_ids, ..)) {
+        @resumed.row((from, id)) is some(to)
+          and to.meeting == name
+          and new_ids.first() == some(to.id)
+      }
+    }
   }
 }
 
