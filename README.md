@@ -1,6 +1,7 @@
 # Motion floor state server
 Tracks the motions and amendments before a council's meetings. It forbids a vote on a motion while
 an amendment to it is pending, and keeps minutes with the exact text of every question voted.
+A motion can be tabled with its amendments, and resumed in the same meeting or a later one.
 SPEC.md has the line protocol, and NOTES.md what was decided where that's silent.
 
 ## Running it
@@ -17,11 +18,15 @@ Then, from bash in another terminal:
 That prints `OK 1`, `OK 2 1`, `OK 3 2` and `ERR AMENDMENT_PENDING 2`. SIGTERM stops the server. Its
 store keeps 50 to 350 MB of the disk in reserve, besides the data.
 
+The first start on data from before TABLE existed reads all the minutes once, to check their index,
+and requests wait meanwhile. Once anything has been tabled, the older build won't start on that data.
+
 ## What's proved
 Of a change to a meeting:
 - **The vote gate (P1)** allows a vote exactly when it's on the top item, every name is on the roll,
   none repeats, and more than half of the roll is listed. No vote is recorded without such a quorum,
-  or on an item with an amendment above it, and it carries exactly when the ayes outnumber the noes.
+  and no VOTE on an item with an amendment above it. A vote carries exactly when the ayes outnumber
+  the noes.
 - **The splice (P2)** refuses exactly the invalid ranges, and otherwise replaces just the words in
   range. A pending motion always has words.
 - **The step (P3)** changes nothing when it refuses. Otherwise it adds exactly one entry, leaving the
@@ -32,27 +37,38 @@ Of a change to a meeting:
   members of the roll, and an open meeting can always be adjourned.
 - **The minutes hold the exact question.** A vote's entry has the roll call that was sent, and R8's
   text for the item as it stood before. When an amendment carries, its target changes by just what
-  that text says. The entries for new, withdrawn and lapsed items have R8's text too.
-- **Nothing else on the floor changes.** A new item has the words and range that were sent. A vote
+  that text says. The entries for new, withdrawn, tabled and lapsed items have R8's text too.
+- **Nothing else on the floor changes.** A new item has the words and range that were sent. A VOTE
   or a withdrawal pops just its own item. A carried amendment changes only its target's words, and
   never a primary's start or count. A failed or withdrawn one changes no words.
-- **OPEN** stores an idle meeting with the roll that was sent. No request touches another meeting or
-  its minutes.
+- **TABLE and RESUME** record the roll call that was sent and the main motion's wording, and change
+  nothing else if they fail. If they carry, TABLE empties the floor, and RESUME gives the items the
+  meeting's next ids.
+- **OPEN** stores an idle meeting with the roll that was sent. No request touches another meeting's
+  roll, floor or minutes.
 
 Of every save, whichever request makes it:
 - No entry is changed or removed. A meeting's entries run from 1 to its latest, which is at most
   2,000, and no two give a new item the same id.
-- No item leaves the stack twice, or comes back to it.
+- No item leaves the stack twice, or comes back to it under the same id.
+- **A tabled motion is never lost or resumed twice (P7).** It waits, unchanged, until one save puts
+  it on one meeting's floor. It never waits again under that id, and where it went never changes.
+- **It comes back as it was tabled (P8):** the same items in the same order, with only their ids
+  changed. So the vote gate has its amendments settled first.
+- **Nothing starts or stops waiting (P9)** unless that meeting's latest entry is a vote for it, with
+  a quorum of its roll and more ayes than noes.
 - No meeting is deleted, its roll is fixed, and once adjourned it never changes.
-- No wording passes 4,000 bytes, or would if the pending amendments carried. A roll has at most 100
-  names, all different, and there are at most 10,000 meetings.
+- No pending or waiting wording passes 4,000 bytes, or would if its amendments carried. A roll has
+  at most 100 names, all different, and there are at most 10,000 meetings.
 
 Of the protocol:
 - A line that's read as a request is just the bytes that were sent, and at most 8,192 of them.
 - A line gets the first of SPEC.md's failures 2 to 6 that applies. Any other gives a request with
   just the names, numbers and words that it held.
 - Each OK reply is SPEC.md's text for what's stored. LIST has every meeting, in the order opened, and
-  SHOW of a settled item has the status and question of the entry that ended it.
+  WAITING has every motion that waits in the meeting, in the order tabled. SHOW of an item that has
+  left the stack has the status and question of the entry that ended it, or if it was resumed, where
+  it went and its question as tabled.
 
 ### Where the proofs stop
 - The claims compare the code with SPEC.md's rules as they're restated in src/procedure.stet and
@@ -61,18 +77,22 @@ Of the protocol:
   reading a line, parsing it, carrying it out and wording its OK, but not the rest of talk.stet,
   which joins those up.
 - Parsing and `Meeting.step` never panic. The other claims are about calls that return.
-- The gapless numbers, the rules on ids and items, the list of meetings and the limits are proved of
-  a new server, and to be kept by each save. Nothing checks them of a data folder at startup.
+- The gapless numbers, the rules on ids and items, that a motion waits only once, the order tabled,
+  the list of meetings and the limits are proved of a new server, and to be kept by each save.
+  Nothing checks them of a data folder at startup.
 
 ## What's only tested or checked
 - That only a line over the limit gets LINE_TOO_LONG, how refusals are spelled, and answering lines
   on a connection are only tested. The tests include random requests against a model (P4), also cut
   at random bytes, and with pauses of up to a year.
-- That SHOW finds a settled item's entry is only tested, since a proof can't follow an index on disk.
-  If the index were wrong, SHOW would panic and end its connection.
-- Surviving kills, power failures and disk faults (P5), and simultaneous votes (P6) and other
-  changes, are tested in simulation. test/run.stet also tries a kill and 100 voters on the built
-  server, with 10,000 meetings and one meeting that's full of the largest entries.
+- That SHOW finds the entry that ended an item is only tested, since a proof can't follow an index on
+  disk. If the index were wrong, SHOW would panic and end its connection.
+- Surviving kills, power failures and disk faults (P5 and P7), and simultaneous votes (P6), RESUMEs
+  (P7) and other changes, are tested in simulation. test/run.stet also tries a kill, 100 voters and
+  100 meetings that want one motion on the built server. It has 10,000 meetings, of which one is full
+  of the largest entries and one of tabled motions.
+- `stet check` compares the stored types with those in saved/, so that older data can still be read.
+  Starting on a data folder from before TABLE was only tried by hand.
 - Before each save, the server also checks that no item has left the stack twice, and that no entry
   was changed or removed.
 
