@@ -35,7 +35,8 @@ fn well_formed_request(edit rng: Rng, model: Model) -> Text {
     80..=94 => "VOTE {head} {id} {roll_call(edit rng, meeting)}"
     95..=104 => {
       main_id = usually(edit rng, meeting.stack.first()?.id else meeting.item_count)
-      "TABLE {head} {if rng.below(4) == 0 { id } else { main_id }} {movers} {roll_call(edit rng, meeting)}"
+      named_id = if rng.below(4) == 0 { id } else { main_id }
+      "TABLE {head} {named_id} {movers} {roll_call(edit rng, meeting)}"
     }
     105..=107 => "WAITING {name}"
     108..=124 =>
