@@ -1,7 +1,11 @@
 # Notes
 
 ## Open questions
-None.
+1. What should CORRECT do to a pending amendment? Its ticket allows a correction "at any stage", but
+   an amendment names its words by position, so rule 3 below and the 4,000-byte limit could break.
+   For now they outrank the ticket, as SPEC.md's R19 says: the amendment's `start` follows its words,
+   and a correction is refused if it overlaps them (even to retype them unchanged), or if the
+   amendment would then empty or overfill the motion. It can be made once the amendment is settled.
 
 ## Rules that must always hold
 1. Nobody votes on a motion while an amendment to it is pending. A vote to table it decides neither.
@@ -15,9 +19,12 @@ None.
    server is killed.
 9. It comes back exactly as it was tabled, with its amendments still to be settled first.
 10. Nothing is tabled or resumed without a quorum and a majority recorded in the minutes.
+11. Only a motion's mover corrects it.
+12. Every correction is in the minutes, with the words that it took out and put in, and earlier
+    entries stay as they were.
 
 ## Other rules
-- Data from before TABLE existed still opens, with nothing waiting.
+- Data from before CORRECT or TABLE existed still opens, in the latter case with nothing waiting.
 - No connection times out, whether it's silent, partway through a line, or not reading its replies.
 - A caller may send 16 MiB of requests ahead without reading any reply. Past that, the server reads
   no more from it until it reads.
