@@ -66,6 +66,7 @@ fn reply(number: Int, entry: Entry) -> Text {
       "OK {number} {tally(result, ballot.call)} {list_text(tabled.map(item => item.id))}"
     :resuming(_, _, result, new_ids, ballot, _) =>
       "OK {number} {tally(result, ballot.call)} {list_text(new_ids)}"
+    :corrected(_, _, _, question) => "OK {number} {question}"
   }
 }
 

@@ -364,6 +364,90 @@ test "a meeting's ids may pass its entries, and a full meeting's motion can be r
   expect send(edit state, "RESUME july 1 june 2992 {ballot}") == "OK 2 CARRIED 2 0 0 1,2,3"
 }
 
+test "CORRECT replaces, adds or drops words, and the motion stays pending under its id" {
+  expect_replies([
+    ("OPEN june ann,bob", "OK 1"),
+    ("MOVE june 1 ann bob By two two buses", "OK 2 1"),
+    ("CORRECT june 2 1 ann 1 1 Buy", "OK 3 Buy two two buses"),
+    ("CORRECT june 3 1 ann 2 1", "OK 4 Buy two buses"),
+    ("CORRECT june 3 1 ann 2 1", "ERR STALE 4"),
+    (`CORRECT june 4 1 ann 4 0 for "Åby"`, `OK 5 Buy two buses for "Åby"`),
+    ("FLOOR june", "OK 5 MAIN 1"),
+    ("SHOW june 1", `OK 1 PENDING Buy two buses for "Åby"`),
+    ("ENTRY june 2", "OK 2 MOVED 1 ann bob By two two buses"),
+    ("ENTRY june 3", `OK 3 CORRECTED 1 ann AT 1 STRIKE 1 "By" INSERT "Buy"`),
+    ("ENTRY june 4", `OK 4 CORRECTED 1 ann AT 2 STRIKE 1 "two" INSERT ""`),
+    ("ENTRY june 5", `OK 5 CORRECTED 1 ann AT 4 STRIKE 0 "" INSERT "for "Åby""`),
+    ("VOTE june 2 1 ann,bob - -", "ERR STALE 5"),
+    ("VOTE june 5 1 ann,bob - -", `OK 6 CARRIED 2 0 0 Buy two buses for "Åby"`),
+    ("MOVE june 6 ann bob Walk", "OK 7 2"),
+  ])
+}
+
+test "CORRECT gives the first refusal that applies" {
+  longest = "x".repeat(4_000)
+  expect_replies([
+    ("CORRECT june 0 3 zed 0 0 {longest}x", "ERR NO_MEETING"),
+    ("OPEN june ann,bob", "OK 1"),
+    ("MOVE june 1 ann bob Buy buses", "OK 2 1"),
+    ("AMEND june 2 1 bob ann 2 1 vans", "OK 3 2"),
+    ("CORRECT june 2 3 zed 0 0 {longest}x", "ERR STALE 3"),
+    ("CORRECT june 3 3 zed 0 0 {longest}x", "ERR NO_ITEM"),
+    ("CORRECT june 3 2 zed 0 0 {longest}x", "ERR NOT_MAIN"),
+    ("CORRECT june 3 1 zed 0 0 {longest}x", "ERR NOT_MEMBER"),
+    ("CORRECT june 3 1 bob 0 0 {longest}x", "ERR NOT_MOVER"),
+    ("CORRECT june 3 1 ann 0 0 {longest}x", "ERR TOO_LONG"),
+    ("CORRECT june 3 1 ann 0 0 {longest}", "ERR RANGE"),
+    ("CORRECT june 3 1 ann 2 2 {longest}", "ERR RANGE"),
+    ("CORRECT june 3 1 ann 2 1 {longest}", "ERR TOO_LONG"),
+    ("CORRECT june 3 1 ann 2 1 buses", "ERR NO_CHANGE"),
+    ("CORRECT june 3 1 ann 1 0", "ERR NO_CHANGE"),
+    ("CORRECT june 3 1 ann 1 2", "ERR EMPTY"),
+    ("CORRECT june 3 1 ann 1 2 {longest}", "ERR AMENDMENT_PENDING 2"),
+    ("WITHDRAW june 3 2 bob", "OK 4"),
+    ("CORRECT june 4 2 zed 0 0", "ERR NOT_PENDING"),
+    ("CORRECT june 4 1 ann 1 2 {longest}", "OK 5 {longest}"),
+    ("ADJOURN june 5", "OK 6"),
+    ("CORRECT june 0 3 zed 0 0", "ERR ADJOURNED"),
+  ])
+}
+
+test "a motion is tabled as corrected, and once it's resumed only its first mover corrects it" {
+  expect_replies([
+    ("OPEN june ann,bob", "OK 1"),
+    ("MOVE june 1 ann bob By busses", "OK 2 1"),
+    ("CORRECT june 2 1 ann 1 1 Buy", "OK 3 Buy busses"),
+    ("TABLE june 3 1 bob ann ann,bob - -", "OK 4 CARRIED 2 0 0 1"),
+    ("ENTRY june 4", "OK 4 TABLING 1 CARRIED 1 bob ann ann,bob - - Buy busses"),
+    ("CORRECT june 4 1 ann 2 1 buses", "ERR NOT_PENDING"),
+    ("RESUME june 4 june 1 bob ann ann,bob - -", "OK 5 CARRIED 2 0 0 2"),
+    ("CORRECT june 5 1 ann 2 1 buses", "ERR NOT_PENDING"),
+    ("CORRECT june 5 2 bob 2 1 buses", "ERR NOT_MOVER"),
+    ("CORRECT june 5 2 ann 2 1 buses", "OK 6 Buy buses"),
+    ("SHOW june 1", "OK 1 RESUMED june 2 Buy busses"),
+    ("TABLE june 6 2 bob ann ann,bob - -", "OK 7 CARRIED 2 0 0 2"),
+    ("ADJOURN june 7", "OK 8"),
+    ("OPEN july bob,cy", "OK 1"),
+    ("RESUME july 1 june 2 cy bob bob,cy - -", "OK 2 CARRIED 2 0 0 1"),
+    ("CORRECT july 2 1 ann 2 1 vans", "ERR NOT_MEMBER"),
+    ("CORRECT july 2 1 cy 2 1 vans", "ERR NOT_MOVER"),
+  ])
+}
+
+test "a motion can be corrected until the minutes are full" {
+  var state = State.new()
+  expect send(edit state, "OPEN june ann,bob") == "OK 1"
+  expect send(edit state, "MOVE june 1 ann bob Buy buses") == "OK 2 1"
+  for seq in 2..1_999 {
+    expect send(edit state, "CORRECT june {seq} 1 ann 2 1 {seq}") == "OK {seq + 1} Buy {seq}"
+  }
+
+  expect send(edit state, "CORRECT june 1999 1 ann 1 2") == "ERR EMPTY"
+  expect send(edit state, "CORRECT june 1999 1 ann 2 1 buses") == "ERR FULL"
+  expect send(edit state, "ADJOURN june 1999") == "OK 2000"
+  expect send(edit state, "SHOW june 1") == "OK 1 LAPSED Buy 1998"
+}
+
 // Sends random requests to a State and to the model, and returns the replies, on which they agreed.
 fn compare_with_model(seed: u64, request_count: Size) -> List<Text> {
   var rng = random.new(seed), state = State.new(), model = Model {}, replies = List<Text>()

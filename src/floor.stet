@@ -9,6 +9,9 @@ pub data Motion { id: Int, mover: Name, wording: List<Text> }
 // Its target is the item below it, and its wording is the words that it would insert.
 pub data Amendment { id: Int, mover: Name, start: Int, count: Size, wording: List<Text> }
 
+// An edit that a main motion's mover makes to it, with no vote (R18).
+pub data Correction { start: Int, count: Size, words: List<Text> }
+
 pub type Floor =
   | idle
   | main(Motion)
@@ -65,7 +68,7 @@ pub fn Floor.pending_ids(self) -> List<Int> {
   }
 }
 
-pub spec fn Floor.motion(self) -> Motion? {
+pub fn Floor.motion(self) -> Motion? {
   match self {
     :idle | :adjourned => none
     :main(motion) | :primary(motion, _) | :secondary(motion, _, _) => motion
@@ -100,9 +103,15 @@ pub fn Floor.question(self, id: Int) -> Text? {
 
 pub fn Motion.question(self) -> Text { @wording.join(" ") }
 
-fn Amendment.question(self, target: [Text]) -> Text {
-  struck = target[@start - 1..@start - 1 + @count]
-  "AT {@start} STRIKE {@count} \"{struck.join(" ")}\" INSERT \"{@wording.join(" ")}\""
+fn Amendment.question(self, target: [Text]) -> Text { edit_text(target, @start, @count, @wording) }
+
+pub fn Correction.text(self, motion: Motion) -> Text {
+  edit_text(motion.wording, @start, @count, @words)
+}
+
+fn edit_text(target: [Text], start: Int, count: Size, inserted: [Text]) -> Text {
+  struck = target[start - 1..start - 1 + count]
+  "AT {start} STRIKE {count} \"{struck.join(" ")}\" INSERT \"{inserted.join(" ")}\""
 }
 
 // ## Changing the floor
@@ -123,9 +132,23 @@ pub fn Floor.pushed(self, amendment: Amendment) -> Floor {
   }
 }
 
-// One step of the trial. Returns the wording that the target would have.
+// Returns the floor with its main motion corrected, if that passes the same trial.
+pub fn Floor.corrected(self, correction: Correction) -> Floor {
+  before = @motion() else panic("no motion is pending")
+  words = try_edit(before.wording, correction.start, correction.count, correction.words)
+  if words.is_empty() { fail Refusal.empty }
+  if self is :primary(_, top) | :secondary(_, _, top) { fail Refusal.amendment_pending(top.id) }
+
+  :main(Motion { ..before, wording: words })
+}
+
 fn Amendment.try_on(self, target: [Text]) -> List<Text> {
-  words = wording.splice(target, @start, @count, @wording)
+  try_edit(target, @start, @count, @wording)
+}
+
+// One step of the trial. Returns the wording that the target would have.
+fn try_edit(target: [Text], start: Int, count: Size, inserted: [Text]) -> List<Text> {
+  words = wording.splice(target, start, count, inserted)
   if words == target { fail Refusal.no_change }
   wording.check_length(words)
   words

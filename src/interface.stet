@@ -25,7 +25,8 @@ pub spec fn refusal_of_line(line: [u8]) -> Refusal? {
   forms = forms_of(fields[0]) else return :unknown_command
   word_count = fields.size - 1 - forms.size
   if word_count < 0 or (word_count == 0 and fields[0] == "MOVE") { return :missing }
-  if word_count > 0 and fields[0] != "MOVE" and fields[0] != "AMEND" { return :malformed }
+  has_text = fields[0] == "MOVE" or fields[0] == "AMEND" or fields[0] == "CORRECT"
+  if word_count > 0 and not has_text { return :malformed }
   if every at, form in forms { has_form(fields[at + 1], form) } { none } else { :malformed }
 }
 
@@ -40,6 +41,7 @@ spec fn forms_of(command: [u8]) -> [Form]? {
   }
 
   if command == "VOTE" { return [:name, :number, :number, :list, :list, :list] }
+  if command == "CORRECT" { return [:name, :number, :number, :name, :number, :number] }
   if command == "WITHDRAW" { return [:name, :number, :number, :name] }
   if command == "TABLE" {
     return [:name, :number, :number, :name, :name, :list, :list, :list]
@@ -118,6 +120,13 @@ spec fn is_change(fields: [[u8]], change: Change) -> Bool {
       and is_list(fields[4], call.ayes)
       and is_list(fields[5], call.noes)
       and is_list(fields[6], call.abstainers)
+    :correct(id, member, correction) => fields.size >= 7
+      and fields[0] == "CORRECT"
+      and is_number(fields[3], id)
+      and fields[4] == member
+      and is_number(fields[5], correction.start)
+      and is_number(fields[6], correction.count)
+      and fields[7..] == correction.words
     :withdraw(id, member) => fields.size == 5
       and fields[0] == "WITHDRAW"
       and is_number(fields[3], id)
@@ -162,6 +171,7 @@ pub spec fn change_reply(number: Int, entry: Entry) -> [u8] {
       vote_reply(number, outcome, ballot.call, id_list(tabled.map(item => item.id)))
     :resuming(_, _, outcome, new_ids, ballot, _) =>
       vote_reply(number, outcome, ballot.call, id_list(new_ids))
+    :corrected(_, _, _, question) => "OK {number} " + question
   }
 }
 
@@ -186,7 +196,7 @@ pub spec fn floor_reply(latest: Int, floor: Floor) -> [u8] {
 // entry tabled a motion that has been resumed since, `destination` is where that went.
 pub spec fn is_ending_reply(reply: [u8], id: Int, entry: Entry, destination: Destination?) -> Bool {
   match entry {
-    :opened(_) | :moved(..) | :proposed(..) | :resuming(..) => false
+    :opened(_) | :moved(..) | :proposed(..) | :resuming(..) | :corrected(..) => false
     :voted(ended, outcome, _, question) =>
       ended == id and reply == "OK {id} " + outcome_word(outcome) + " " + question
     :withdrawn(ended, _, question) => ended == id and reply == "OK {id} WITHDRAWN " + question
@@ -219,6 +229,7 @@ pub spec fn entry_text(entry: Entry) -> [u8] {
       "TABLING {id} " + ballot_record(outcome, tabled.map(item => item.id), ballot) + " " + question
     :resuming(from, id, outcome, new_ids, ballot, question) =>
       "RESUMING {from} {id} " + ballot_record(outcome, new_ids, ballot) + " " + question
+    :corrected(id, member, edit_text, _) => "CORRECTED {id} {member} " + edit_text
   }
 }
 

@@ -1,6 +1,6 @@
 // One meeting, and the rules for changing it. Nothing here uses a port.
 import server/store
-import ./floor { Amendment, Floor, Motion, TabledFloor }
+import ./floor { Amendment, Correction, Floor, Motion, TabledFloor }
 import ./minutes { Entry, Undecided }
 import ./names { Name }
 import ./procedure { is_edit_as_asked, is_step, refusal_of, stack, stays_within_limit }
@@ -16,6 +16,7 @@ pub type Change =
   | move(MainProposal)
   | amend(id: Int, start: Int, count: Size, proposal: Proposal)
   | vote(id: Int, call: RollCall)
+  | correct(id: Int, member: Name, correction: Correction)
   | withdraw(id: Int, member: Name)
   | table(id: Int, ballot: Ballot)
   | resume(from: Name, id: Int, ballot: Ballot)
@@ -112,13 +113,16 @@ pub fn Meeting.step(edit self, seq: Int, change: Change, origin: Origin?) -> Ent
     mover != seconder and @roll.has(mover) and @roll.has(seconder)
   }
 
-  // A pending motion's words change only when a primary amendment carries, and just as that said.
+  // A pending motion's words change only when a primary amendment carries or the motion is
+  // corrected, and just as that said.
   claim if succeeds and (old @floor).motion() is some(before) and @floor.motion() is some(after) {
     if result is :voted(_, :carried, ..) and old @floor is :primary(_, amendment) {
       after.wording
         == before.wording[..amendment.start - 1]
           + amendment.wording
           + before.wording[amendment.start - 1 + amendment.count..]
+    } else if change is :correct(_, _, Correction { start, count, words }) {
+      after.wording == before.wording[..start - 1] + words + before.wording[start - 1 + count..]
     } else {
       after.wording == before.wording
     }
@@ -141,6 +145,7 @@ pub fn Meeting.step(edit self, seq: Int, change: Change, origin: Origin?) -> Ent
     :move(proposal) => @move(proposal)
     :amend(id, start, count, proposal) => @amend(id, start, count, proposal)
     :vote(id, call) => @vote(id, call)
+    :correct(id, member, correction) => @correct(id, member, correction)
     :withdraw(id, member) => @withdraw(id, member)
     :table(id, ballot) => @table(id, ballot)
     :resume(from, id, ballot) => @resume(from, id, ballot, origin else panic("`from` was found"))
@@ -195,6 +200,18 @@ fn Meeting.vote(self, id: Int, call: RollCall) -> Outcome {
   }
 }
 
+fn Meeting.correct(self, id: Int, member: Name, correction: Correction) -> Outcome {
+  @check_main(id)
+  motion = @floor.motion() else panic("the motion is pending")
+  if not @roll.has(member) { fail Refusal.not_member }
+  if member != motion.mover { fail Refusal.not_mover }
+  wording.check_length(correction.words)
+
+  floor = @floor.corrected(correction)
+  entry = Entry.corrected(id, member, correction.text(motion), pending_question(floor, id))
+  Outcome { floor, entry }
+}
+
 fn Meeting.withdraw(self, id: Int, member: Name) -> Outcome {
   @check_exists(id)
   voting.check_top(@floor.pending_ids(), id)
@@ -205,9 +222,7 @@ fn Meeting.withdraw(self, id: Int, member: Name) -> Outcome {
 }
 
 fn Meeting.table(self, id: Int, ballot: Ballot) -> Outcome {
-  @check_exists(id)
-  place = @floor.pending_ids().find(id) else fail Refusal.not_pending
-  if place > 0 { fail Refusal.not_main }
+  @check_main(id)
   voting.check_ballot(ballot, @roll)
 
   question = pending_question(@floor, id)
@@ -247,6 +262,12 @@ fn Meeting.undecided(self) -> List<Undecided> {
 
 pub fn Meeting.check_exists(self, id: Int) {
   if not 1 <= id <= @item_count { fail Refusal.no_item }
+}
+
+fn Meeting.check_main(self, id: Int) {
+  @check_exists(id)
+  place = @floor.pending_ids().find(id) else fail Refusal.not_pending
+  if place > 0 { fail Refusal.not_main }
 }
 
 fn pending_question(floor: Floor, id: Int) -> Text {

@@ -19,6 +19,8 @@ pub type Entry =
     ballot: Ballot,
     question: Text,
   )
+  // The minutes show `edit_text`. The reply shows `question`, which is the corrected wording.
+  | corrected(id: Int, member: Name, edit_text: Text, question: Text)
 
 // An item that was still pending at ADJOURN or TABLE. Its question is kept for SHOW.
 pub data Undecided { id: Int, question: Text }
@@ -29,7 +31,7 @@ pub data Ending { id: Int, status: Text, question: Text }
 // Returns the items that this entry took off the stack.
 pub fn Entry.endings(self) -> List<Ending> {
   match self {
-    :opened(_) | :moved(..) | :proposed(..) | :resuming(..) => []
+    :opened(_) | :moved(..) | :proposed(..) | :resuming(..) | :corrected(..) => []
     :voted(id, result, _, question) => [Ending { id, status: result.code, question }]
     :withdrawn(id, _, question) => [Ending { id, status: "WITHDRAWN", question }]
     :adjourned(lapsed) =>
@@ -56,6 +58,7 @@ pub fn Entry.text(self) -> Text {
     }
     :resuming(from, id, result, new_ids, ballot, question) =>
       "RESUMING {from} {id} {result.code} {list_text(new_ids)} {ballot_text(ballot)} {question}"
+    :corrected(id, member, edit_text, _) => "CORRECTED {id} {member} {edit_text}"
   }
 }
 

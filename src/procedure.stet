@@ -1,6 +1,6 @@
 // SPEC.md's rules, restated for the claims to use. They see the floor as a plain stack, and call
 // none of the server's code, so that a slip there can't change them too.
-import ./floor { Amendment, Floor, Motion }
+import ./floor { Amendment, Correction, Floor, Motion }
 import ./meeting { Change, Meeting, Origin, Proposal }
 import ./minutes { Entry, Undecided }
 import ./names { Name }
@@ -57,6 +57,19 @@ spec fn carried(items: [Item]) -> [Item] {
   items[..items.size - 2] + [Item { ..target, words: top.applied_to(target.words) }]
 }
 
+// ## Correcting a motion (R18)
+
+// The main motion, with the correction above it as if it were an amendment.
+spec fn as_amendment(correction: Correction, items: [Item]) -> [Item] {
+  motion = items.first() else return []
+  Correction { start, count, words } = correction
+  [motion, Item { id: 0, mover: motion.mover, start, count, words }]
+}
+
+spec fn corrected(items: [Item], correction: Correction) -> [Item] {
+  carried(as_amendment(correction, items))
+}
+
 // ## Questions (R8)
 
 // Whether `text` is the question of the item at this place in the stack.
@@ -86,10 +99,10 @@ pub spec fn refusal_of(meeting: Meeting, seq: Int, change: Change, origin: Origi
   if seq != meeting.latest { return :stale(meeting.latest) }
 
   (items, roll) = (stack(meeting.floor), meeting.roll)
-  if change is :amend(id, ..) | :vote(id, _) | :withdraw(id, _) | :table(id, _) {
+  if change is :amend(id, ..) | :vote(id, _) | :correct(id, ..) | :withdraw(id, _) | :table(id, _) {
     if id < 1 or id > meeting.item_count { return :no_item }
     if not (any item in items { item.id == id }) { return :not_pending }
-    if change is :table(..) {
+    if change is :table(..) | :correct(..) {
       if items.first()?.id != some(id) { return :not_main }
     } else if meeting.floor is :primary(_, top) | :secondary(_, _, top) and top.id != id {
       return :amendment_pending(top.id)
@@ -111,7 +124,9 @@ pub spec fn refusal_of(meeting: Meeting, seq: Int, change: Change, origin: Origi
       proposal_refusal(proposal, roll) else trial_refusal(items + [item])
     }
     :vote(_, call) => roll_call_refusal(call, roll)
-    :withdraw(_, member) => withdrawal_refusal(member, roll, items)
+    :correct(_, member, correction) =>
+      mover_refusal(member, roll, items.first()) else correction_refusal(correction, items)
+    :withdraw(_, member) => mover_refusal(member, roll, items.last())
     :table(_, ballot) | :resume(_, _, ballot) => ballot_refusal(ballot, roll)
     :adjourn => return none
   }
@@ -159,9 +174,15 @@ spec fn ballot_refusal(ballot: Ballot, roll: [Name]) -> Refusal? {
   if of_call is some(:not_member) or ballot.mover != ballot.seconder { of_call } else { :duplicate }
 }
 
-spec fn withdrawal_refusal(member: Name, roll: [Name], items: [Item]) -> Refusal? {
+spec fn mover_refusal(member: Name, roll: [Name], item: Item?) -> Refusal? {
   if not roll.has(member) { return :not_member }
-  if items.last()?.mover == some(member) { none } else { :not_mover }
+  if item?.mover == some(member) { none } else { :not_mover }
+}
+
+spec fn correction_refusal(correction: Correction, items: [Item]) -> Refusal? {
+  if not is_within_limit(correction.words) { return :too_long }
+  if top_refusal(as_amendment(correction, items)) is some(refusal) { return refusal }
+  if items.size < 2 { none } else { :amendment_pending(items[items.size - 1].id) }
 }
 
 pub spec fn is_within_limit(words: [Text]) -> Bool { words.join(" ").size <= 4_000 }
@@ -186,6 +207,7 @@ pub spec fn is_step(
       now == was + [item] and records_amendment(id, proposal, now, entry)
     }
     :vote(id, call) => records_vote(was, id, call, now, entry)
+    :correct(id, member, correction) => records_correction(was, id, member, correction, now, entry)
     :withdraw(id, member) => records_withdrawal(was, id, member, now, entry)
     :table(id, ballot) => records_tabling(was, id, ballot, now, entry)
     :resume(from, id, ballot) => origin?.waiting is some(tabled)
@@ -197,7 +219,7 @@ pub spec fn is_step(
   new_item_count = match change {
     :move(_) | :amend(..) => 1
     :resume(..) => now.size
-    :vote(..) | :withdraw(..) | :table(..) | :adjourn => 0
+    :vote(..) | :correct(..) | :withdraw(..) | :table(..) | :adjourn => 0
   }
 
   is_recorded
@@ -235,6 +257,23 @@ spec fn records_vote(was: [Item], id: Int, call: RollCall, now: [Item], entry: E
     and is_top(id, was)
     and is_question(question, was, was.size - 1)
     and now == if is_carried { carried(was) } else { popped(was) }
+}
+
+// R18. The entry has the edit as it was made to the old wording, and the new wording for the reply.
+spec fn records_correction(
+  was: [Item],
+  id: Int,
+  member: Name,
+  correction: Correction,
+  now: [Item],
+  entry: Entry,
+) -> Bool {
+  entry is :corrected(corrected_id, corrector, edit_text, question)
+    and (corrected_id, corrector) == (id, member)
+    and was.first()?.id == some(id)
+    and is_question(edit_text, as_amendment(correction, was), 1)
+    and now == corrected(was, correction)
+    and is_question(question, now, 0)
 }
 
 // R11. Just that item is popped, and no wording changes.

@@ -1,4 +1,5 @@
 // Parses a line into a request. These are failures 2 to 6 in SPEC.md.
+import ./floor { Correction }
 import ./interface { has_form, is_request, refusal_of_line }
 import ./meeting { Change, Proposal }
 import ./names { Name }
@@ -48,6 +49,12 @@ pub fn parse(line: [u8]) -> Request {
       check_count(arguments, 6)
       call = parse_roll_call(arguments[3..])
       change_request(arguments, :vote(parse_number(arguments[2]), call))
+    }
+    "CORRECT" => {
+      if arguments.size < 6 { fail Refusal.missing }
+      (id, member) = (parse_number(arguments[2]), parse_name(arguments[3]))
+      correction = parse_correction(arguments[4], arguments[5], arguments[6..])
+      change_request(arguments, :correct(id, member, correction))
     }
     "WITHDRAW" => {
       check_count(arguments, 4)
@@ -113,6 +120,14 @@ fn parse_proposal(mover: Str, seconder: Str, words: [Str]) -> Proposal {
   Proposal {
     mover: parse_name(mover),
     seconder: parse_name(seconder),
+    words: words.map(word => copy word),
+  }
+}
+
+fn parse_correction(start: Str, count: Str, words: [Str]) -> Correction {
+  Correction {
+    start: parse_number(start),
+    count: parse_number(count),
     words: words.map(word => copy word),
   }
 }

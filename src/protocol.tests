@@ -21,6 +21,9 @@ test "fields are counted before their forms are checked" {
     ("VOTE june 1 1 - -", "ERR MISSING"),
     ("VOTE june 1 1 - - - -", "ERR MALFORMED"),
     ("VOTE june 1 1 ann,- - -", "ERR MALFORMED"),
+    ("CORRECT june 1 1 ann x", "ERR MISSING"),
+    ("CORRECT june 1 1 ann 1 x", "ERR MALFORMED"),
+    ("CORRECT june 1 1 ann bob 1 1 Buy", "ERR MALFORMED"),
     ("WITHDRAW june 1 1", "ERR MISSING"),
     ("WITHDRAW june 1 1 ann bob", "ERR MALFORMED"),
     ("TABLE june x 1 ann bob - -", "ERR MISSING"),
