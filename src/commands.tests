@@ -434,6 +434,89 @@ test "a motion is tabled as corrected, and once it's resumed only its first move
   ])
 }
 
+test "a pending amendment keeps to its words, whatever is corrected on either side of them" {
+  (correction, corrected, start, amended) = each(
+    ("1 1 x", "x b c d e", 3, "x b NEW e"),
+    ("1 2", "c d e", 1, "NEW e"),
+    ("2 1 x y z", "a x y z c d e", 5, "a x y z NEW e"),
+    ("3 0 x", "a b x c d e", 4, "a b x NEW e"),
+    ("5 0 x", "a b c d x e", 3, "a b NEW x e"),
+    ("5 1", "a b c d", 3, "a b NEW"),
+  )
+  question = "AT {start} STRIKE 2 \"c d\" INSERT \"NEW\""
+  expect_replies([
+    ("OPEN june ann,bob", "OK 1"),
+    ("MOVE june 1 ann bob a b c d e", "OK 2 1"),
+    ("AMEND june 2 1 bob ann 3 2 OLD", "OK 3 2"),
+    ("AMEND june 3 2 bob ann 1 1 NEW", "OK 4 3"),
+    ("CORRECT june 4 1 ann {correction}", "OK 5 {corrected}"),
+    ("FLOOR june", "OK 5 SECONDARY 1,2,3"),
+    ("VOTE june 5 3 ann,bob - -", `OK 6 CARRIED 2 0 0 AT 1 STRIKE 1 "OLD" INSERT "NEW"`),
+    ("VOTE june 6 2 ann,bob - -", "OK 7 CARRIED 2 0 0 {question}"),
+    ("SHOW june 1", "OK 1 PENDING {amended}"),
+    ("ENTRY june 3", `OK 3 PROPOSED 2 1 bob ann AT 3 STRIKE 2 "c d" INSERT "OLD"`),
+  ])
+}
+
+test "a correction that overlaps a pending amendment's words waits until that is settled" {
+  correction = each("2 2 x y", "3 1 x", "3 2", "4 0 x", "4 2 x", "1 5 x b c d e")
+  expect_replies([
+    ("OPEN june ann,bob", "OK 1"),
+    ("MOVE june 1 ann bob a b c d e", "OK 2 1"),
+    ("AMEND june 2 1 bob ann 3 2 OLD", "OK 3 2"),
+    ("CORRECT june 3 1 ann {correction}", "ERR AMENDMENT_PENDING 2"),
+    ("AMEND june 3 2 bob ann 1 1 NEW", "OK 4 3"),
+    ("CORRECT june 4 1 ann {correction}", "ERR AMENDMENT_PENDING 3"),
+    ("CORRECT june 4 3 bob 1 1 x", "ERR NOT_MAIN"),
+    ("SHOW june 1", "OK 1 PENDING a b c d e"),
+  ])
+}
+
+test "a pending insertion keeps its place between two words, and one at the end stays last" {
+  expect_replies([
+    ("OPEN june ann,bob", "OK 1"),
+    ("MOVE june 1 ann bob Buy busses", "OK 2 1"),
+    ("AMEND june 2 1 bob ann 2 0 red", "OK 3 2"),
+    ("CORRECT june 3 1 ann 1 2 Sell", "ERR AMENDMENT_PENDING 2"),
+    ("CORRECT june 3 1 ann 2 0 two", "OK 4 Buy two busses"),
+    ("CORRECT june 4 1 ann 3 1 buses", "OK 5 Buy two buses"),
+    ("VOTE june 5 2 ann,bob - -", `OK 6 CARRIED 2 0 0 AT 3 STRIKE 0 "" INSERT "red"`),
+    ("AMEND june 6 1 bob ann 5 0 today", "OK 7 3"),
+    ("CORRECT june 7 1 ann 5 0 here", "OK 8 Buy two red buses here"),
+    ("VOTE june 8 3 ann,bob - -", `OK 9 CARRIED 2 0 0 AT 6 STRIKE 0 "" INSERT "today"`),
+    ("SHOW june 1", "OK 1 PENDING Buy two red buses here today"),
+  ])
+}
+
+test "no correction lets the pending amendments empty the motion" {
+  expect_replies([
+    ("OPEN june ann,bob", "OK 1"),
+    ("MOVE june 1 ann bob Walk Walk", "OK 2 1"),
+    ("AMEND june 2 1 bob ann 2 1", "OK 3 2"),
+    ("CORRECT june 3 1 ann 1 1", "ERR EMPTY"),
+    ("AMEND june 3 2 bob ann 1 0 far", "OK 4 3"),
+    ("CORRECT june 4 1 ann 1 1", "ERR EMPTY"),  // The secondary may fail.
+    ("VOTE june 4 3 ann,bob - -", `OK 5 CARRIED 2 0 0 AT 1 STRIKE 0 "" INSERT "far"`),
+    ("AMEND june 5 2 bob ann 1 1", "OK 6 4"),
+    ("CORRECT june 6 1 ann 1 1", "ERR EMPTY"),  // This one may carry.
+    ("WITHDRAW june 6 4 bob", "OK 7"),
+    ("CORRECT june 7 1 ann 1 1", "OK 8 Walk"),
+  ])
+}
+
+test "no correction lets the pending amendments take the motion past 4,000 bytes" {
+  word = "x".repeat(3_994)
+  (primary, secondary) = each((word[..], "y"), ("y", word[..]))
+  expect_replies([
+    ("OPEN june ann,bob", "OK 1"),
+    ("MOVE june 1 ann bob Buy buses", "OK 2 1"),
+    ("AMEND june 2 1 bob ann 2 1 {primary}", "OK 3 2"),
+    ("AMEND june 3 2 bob ann 1 1 {secondary}", "OK 4 3"),
+    ("CORRECT june 4 1 ann 1 1 Borrow", "ERR TOO_LONG"),
+    ("CORRECT june 4 1 ann 1 1 Lease", "OK 5 Lease buses"),
+  ])
+}
+
 test "a motion can be corrected until the minutes are full" {
   var state = State.new()
   expect send(edit state, "OPEN june ann,bob") == "OK 1"

@@ -75,6 +75,8 @@ pub fn Floor.motion(self) -> Motion? {
   }
 }
 
+fn Floor.top_id(self) -> Int { @pending_ids().last() else panic("no item is pending") }
+
 pub fn Floor.top_mover(self) -> Name {
   match self {
     :idle | :adjourned => panic("no item is pending")
@@ -132,14 +134,33 @@ pub fn Floor.pushed(self, amendment: Amendment) -> Floor {
   }
 }
 
-// Returns the floor with its main motion corrected, if that passes the same trial.
+// Returns the floor with its main motion corrected, if that passes the same trial. Each pending
+// amendment is pushed again, so it has to pass its own trial on the new wording too (R19).
 pub fn Floor.corrected(self, correction: Correction) -> Floor {
   before = @motion() else panic("no motion is pending")
   words = try_edit(before.wording, correction.start, correction.count, correction.words)
   if words.is_empty() { fail Refusal.empty }
-  if self is :primary(_, top) | :secondary(_, _, top) { fail Refusal.amendment_pending(top.id) }
 
-  :main(Motion { ..before, wording: words })
+  var floor = Floor.main(Motion { ..before, wording: words })
+  if self is :primary(_, primary) | :secondary(_, primary, _) {
+    start = primary.start_after(correction) else fail Refusal.amendment_pending(@top_id())
+    floor = floor.pushed(Amendment { ..primary, start })
+  }
+
+  if self is :secondary(_, _, secondary) { floor.pushed(secondary) } else { floor }
+}
+
+// Where the words that this names begin once its target is corrected, or none if the correction
+// overlaps them. An insertion names no words, and stays in front of the word that it was to
+// precede.
+fn Amendment.start_after(self, correction: Correction) -> Int? {
+  if correction.start + correction.count <= @start {
+    @start + correction.words.size - correction.count
+  } else if correction.start >= @start + @count {
+    @start
+  } else {
+    none
+  }
 }
 
 fn Amendment.try_on(self, target: [Text]) -> List<Text> {

@@ -71,6 +71,17 @@ test "a motion is tabled in one meeting, and resumed in the next after a restart
     expect ask("b", "SHOW june 5") == `OK 5 RESUMED july 2 AT 2 STRIKE 1 "Mill" INSERT "High"`
     expect ask("b", "ENTRY july 2")
       == "OK 2 RESUMING june 4 CARRIED 1,2 dee ann ann,dee - cy Repave Mill Road"
+
+    // The resumed motion is corrected, both before and after its amendment is settled.
+    expect ask("b", "CORRECT july 2 1 cy 3 1 Street") == "ERR NOT_MOVER"
+    expect ask("b", "CORRECT july 2 1 ann 3 1 Street") == "OK 3 Repave Mill Street"
+    expect ask("b", "ENTRY july 3") == `OK 3 CORRECTED 1 ann AT 3 STRIKE 1 "Road" INSERT "Street"`
+    expect ask("b", "CORRECT july 3 2 ann 1 1 Low") == "ERR NOT_MAIN"
+    expect ask("b", "VOTE july 3 2 ann,cy dee -")
+      == `OK 4 CARRIED 2 1 0 AT 2 STRIKE 1 "Mill" INSERT "High"`
+    expect ask("b", "CORRECT july 4 1 ann 2 0 the") == "OK 5 Repave the High Street"
+    expect ask("b", "CORRECT july 5 1 ann 1 4") == "ERR EMPTY"
+    expect ask("b", "VOTE july 5 1 ann,cy,dee - -") == "OK 6 CARRIED 3 0 0 Repave the High Street"
   })
 }
 

@@ -57,7 +57,7 @@ spec fn carried(items: [Item]) -> [Item] {
   items[..items.size - 2] + [Item { ..target, words: top.applied_to(target.words) }]
 }
 
-// ## Correcting a motion (R18)
+// ## Correcting a motion (R18 and R19)
 
 // The main motion, with the correction above it as if it were an amendment.
 spec fn as_amendment(correction: Correction, items: [Item]) -> [Item] {
@@ -66,8 +66,25 @@ spec fn as_amendment(correction: Correction, items: [Item]) -> [Item] {
   [motion, Item { id: 0, mover: motion.mover, start, count, words }]
 }
 
+// Only the main motion's words change, and the primary's start if the correction lies before it.
 spec fn corrected(items: [Item], correction: Correction) -> [Item] {
-  carried(as_amendment(correction, items))
+  motion_alone = carried(as_amendment(correction, items))
+  primary = items.get(1) else return motion_alone
+  shift = if lies_before(correction, primary) {
+    correction.words.size - correction.count
+  } else {
+    0
+  }
+
+  motion_alone + [Item { ..primary, start: primary.start + shift }] + items[2..]
+}
+
+spec fn lies_before(correction: Correction, primary: Item) -> Bool {
+  correction.start + correction.count <= primary.start
+}
+
+spec fn lies_after(correction: Correction, primary: Item) -> Bool {
+  correction.start >= primary.start + primary.count
 }
 
 // ## Questions (R8)
@@ -182,7 +199,14 @@ spec fn mover_refusal(member: Name, roll: [Name], item: Item?) -> Refusal? {
 spec fn correction_refusal(correction: Correction, items: [Item]) -> Refusal? {
   if not is_within_limit(correction.words) { return :too_long }
   if top_refusal(as_amendment(correction, items)) is some(refusal) { return refusal }
-  if items.size < 2 { none } else { :amendment_pending(items[items.size - 1].id) }
+
+  primary = items.get(1) else return none
+  if not (lies_before(correction, primary) or lies_after(correction, primary)) {
+    return :amendment_pending(items[items.size - 1].id)
+  }
+
+  now = corrected(items, correction)
+  trial_refusal(now[..2]) else trial_refusal(now)
 }
 
 pub spec fn is_within_limit(words: [Text]) -> Bool { words.join(" ").size <= 4_000 }
