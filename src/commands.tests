@@ -549,13 +549,40 @@ test "replies agree with the model, and no stack holds more than three items (P4
   _ = compare_with_model(seed, 200)
 }
 
+test "every small correction under every small amendment agrees with the model" {
+  var edits = List<Text>()
+  for start in 1..=4 {
+    for count in 0..=4 - start {
+      for text in ["", " a", " x y"] { edits.push("{start} {count}{text}") }
+    }
+  }
+
+  for amendment in edits {
+    for correction in edits {
+      var state = State.new(), model = Model {}
+      for request in [
+        "OPEN june ann,bob",
+        "MOVE june 1 ann bob a a b",
+        "AMEND june 2 1 bob ann {amendment}",
+        "CORRECT june 3 1 ann {correction}",
+        "ENTRY june 4",
+        "VOTE june 4 2 ann,bob - -",
+        "SHOW june 1",
+      ] {
+        expect (amendment, correction, send(edit state, request))
+          == (amendment, correction, model.reply(request))
+      }
+    }
+  }
+}
+
 test "a long run against the model reaches every state and status, and the refusals" {
   replies = compare_with_model(1, 10_000)
   wanted = """
     IDLE MAIN PRIMARY SECONDARY ADJOURNED PENDING CARRIED FAILED WITHDRAWN MISSING MALFORMED
     UNKNOWN_COMMAND EXISTS NO_MEETING STALE NO_ITEM NO_ENTRY NOT_PENDING AMENDMENT_PENDING FLOOR_BUSY
     TOO_DEEP NOT_MEMBER DUPLICATE NOT_MOVER NO_QUORUM TOO_LONG RANGE NO_CHANGE EMPTY LAPSED
-    TABLED NOT_MAIN RESUMED NOT_TABLED STILL_OPEN
+    TABLED NOT_MAIN RESUMED NOT_TABLED STILL_OPEN CORRECTED
     """
   unreached = wanted.words().filter(word => not replies.any(reply => reply.words().has(word)))
   expect unreached == []

@@ -27,6 +27,7 @@ table forms_of(command: Str) -> Str? {
   "MOVE"     => "wnww"
   "AMEND"    => "wnnwwnn"
   "VOTE"     => "wnnlll"
+  "CORRECT"  => "wnnwnn"
   "WITHDRAW" => "wnnw"
   "TABLE"    => "wnnwwlll"
   "RESUME"   => "wnwnwwlll"
@@ -74,7 +75,7 @@ fn Model.answer(edit self, line: Str) -> Text {
   (command, fields) = (all_fields[0], all_fields[1..])
   forms = forms_of(command) else fail Refused { code: "UNKNOWN_COMMAND" }
   refuse_if(fields.size < forms.size + if command == "MOVE" { 1 } else { 0 }, "MISSING")
-  refuse_if(fields.size > forms.size and command != "MOVE" and command != "AMEND", "MALFORMED")
+  refuse_if(fields.size > forms.size and command is not "MOVE" | "AMEND" | "CORRECT", "MALFORMED")
   for i, form in forms.bytes { refuse_if(not has_form(fields[i], form), "MALFORMED") }
 
   if command == "LIST" { return list_of(@meetings.keys()) }
@@ -131,12 +132,13 @@ fn ModelMeeting.query(self, command: Str, fields: [Text]) -> Text {
 
 // Returns what follows the entry's number in the reply.
 fn ModelMeeting.change(edit self, command: Str, fields: [Text]) -> Text {
-  if command is "AMEND" | "VOTE" | "WITHDRAW" | "TABLE" {
+  if command is "AMEND" | "VOTE" | "CORRECT" | "WITHDRAW" | "TABLE" {
     id = number(fields[0])
     refuse_if(id == 0 or id > @item_count, "NO_ITEM")
     refuse_if(@settled.has(id), "NOT_PENDING")
-    refuse_if(command == "TABLE" and id != @stack[0].id, "NOT_MAIN")
-    refuse_if(command != "TABLE" and id != @top().id, "AMENDMENT_PENDING {@top().id}")
+    names_main = command is "TABLE" | "CORRECT"
+    refuse_if(names_main and id != @stack[0].id, "NOT_MAIN")
+    refuse_if(not names_main and id != @top().id, "AMENDMENT_PENDING {@top().id}")
   }
 
   match command {
@@ -155,6 +157,7 @@ fn ModelMeeting.change(edit self, command: Str, fields: [Text]) -> Text {
       " {@item_count}"
     }
     "VOTE" => @vote(fields)
+    "CORRECT" => @correct(fields)
     "TABLE" => @table(fields)
     "WITHDRAW" => {
       refuse_if(not @roll.has(fields[1]), "NOT_MEMBER")
@@ -194,6 +197,42 @@ fn ModelMeeting.vote(edit self, fields: [Text]) -> Text {
 
   @entries.push("VOTED {item.id} {result} {fields[1..].join(" ")} {question}")
   " {result} {counts} {question}"
+}
+
+fn ModelMeeting.correct(edit self, fields: [Text]) -> Text {
+  (member, start, count) = (fields[1], number(fields[2]), number(fields[3]))
+  refuse_if(not @roll.has(member), "NOT_MEMBER")
+  refuse_if(member != @stack[0].mover, "NOT_MOVER")
+  refuse_if(fields[4..].join(" ").size > 4_000, "TOO_LONG")
+  correction = Item { id: 0, mover: member, words: copy fields[4..], start, count }
+  as_amended = ModelMeeting { roll: [], entries: [], stack: [@stack[0], correction] }
+  try_amendments(as_amended.stack)
+  @entries.push("CORRECTED {fields[0]} {member} {as_amended.question(1)}")
+
+  if @stack.size > 1 {
+    @stack[1].start = start_after(correction, @stack[1], @stack[0].words.size)
+      else fail Refused { code: "AMENDMENT_PENDING {@top().id}" }
+  }
+
+  @stack[0].words = applied(correction, @stack[0].words)
+  for height in 2..=@stack.size { try_amendments(@stack[..height]) }
+  " {@question(0)}"
+}
+
+// Labels the motion's words and its end by their positions, corrects the labels, and looks for the
+// amendment's among them.
+fn start_after(correction: Item, amendment: Item, word_count: Size) -> Int? {
+  before = List.filled_by(word_count + 1, i => "{i + 1}")
+  after = applied(Item { ..correction, words: List.filled(correction.words.size, "new") }, before)
+  if amendment.count == 0 {
+    if after.find("{amendment.start}") is some(at) { return at + 1 }
+    has_word_before = amendment.start == 1 or after.has("{amendment.start - 1}")
+    return if has_word_before { amendment.start } else { none }
+  }
+
+  at = try after.find("{amendment.start}")
+  named = before[amendment.start - 1..][..amendment.count]
+  if after[at..].first_items(amendment.count) == named { at + 1 } else { none }
 }
 
 fn ModelMeeting.table(edit self, fields: [Text]) -> Text {

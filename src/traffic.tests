@@ -18,9 +18,15 @@ fn well_formed_request(edit rng: Rng, model: Model) -> Text {
   head =
     "{if rng.below(50) == 0 { "unopened" } else { name }} {usually(edit rng, meeting.entries.size)}"
   id = usually(edit rng, top?.id else meeting.item_count)
+  motion = meeting.stack.first()
+  main_id = if rng.below(4) == 0 {
+    id
+  } else {
+    usually(edit rng, motion?.id else meeting.item_count)
+  }
+
   movers = pick(edit rng, ["ann bob", "ann bob", "bob cy", "cy ann", "di bob", "ann ann"])
-  size = top?.words.size else 0
-  match rng.below(130) {
+  match rng.below(150) {
     0 => "ADJOURN {head}"
     1 => "OPEN {name} {roll}"
     2 => "LIST"
@@ -28,19 +34,17 @@ fn well_formed_request(edit rng: Rng, model: Model) -> Text {
     10..=19 => "SHOW {name} {rng.below(meeting.item_count + 2)}"
     20..=24 => "ENTRY {name} {rng.below(meeting.entries.size + 2)}"
     25..=39 => "MOVE {head} {movers} a{words(edit rng)}"
-    40..=79 => {
-      range = "{usually(edit rng, 1 + rng.below(size + 1))} {rng.below(3)}"
-      "AMEND {head} {id} {movers} {range}{words(edit rng)}"
-    }
+    40..=79 => "AMEND {head} {id} {movers} {edit_of(edit rng, top?.words.size else 0)}"
     80..=94 => "VOTE {head} {id} {roll_call(edit rng, meeting)}"
-    95..=104 => {
-      main_id = usually(edit rng, meeting.stack.first()?.id else meeting.item_count)
-      named_id = if rng.below(4) == 0 { id } else { main_id }
-      "TABLE {head} {named_id} {movers} {roll_call(edit rng, meeting)}"
-    }
+    95..=104 => "TABLE {head} {main_id} {movers} {roll_call(edit rng, meeting)}"
     105..=107 => "WAITING {name}"
     108..=124 =>
       "RESUME {head} {tabled_motion(edit rng, model, name)} {movers} {roll_call(edit rng, meeting)}"
+    125..=144 => {
+      mover = motion?.mover else "ann"
+      member = pick(edit rng, [mover, mover, mover, mover, "bob", "di"])
+      "CORRECT {head} {main_id} {member} {edit_of(edit rng, motion?.words.size else 0)}"
+    }
     else => "WITHDRAW {head} {id} {pick(edit rng, ["ann", "bob", "di"])}"
   }
 }
@@ -58,6 +62,11 @@ fn pick(edit rng: Rng, choices: [Str]) -> Text { choices[rng.below(choices.size)
 
 fn usually(edit rng: Rng, right: Int) -> Int {
   if rng.below(8) == 0 { rng.below(right + 2) } else { right }
+}
+
+// A start, a count and any text, for a target with this many words.
+fn edit_of(edit rng: Rng, size: Size) -> Text {
+  "{usually(edit rng, 1 + rng.below(size + 1))} {rng.below(3)}{words(edit rng)}"
 }
 
 // Up to two words, each after a space. With "a", two of the long one make just 4,000 bytes.
