@@ -153,6 +153,7 @@ test "different changes sent at once take effect one at a time (R13)" {
     requests = [
       "VOTE june 3 2 ann,bob - -",
       "AMEND june 3 2 ann bob 1 1 ten",
+      "CORRECT june 3 1 ann 1 0 Please",
       "WITHDRAW june 3 2 bob",
       "ADJOURN june 3",
       "OPEN july ann",
@@ -313,6 +314,7 @@ test "whatever fails, a change is whole or absent, and one that got OK is kept (
 
     (change, probe) = each(
       ("VOTE june 3 2 bob,ann - -", "ENTRY june 4"),
+      ("CORRECT june 3 1 ann 1 0 Please", "ENTRY june 4"),
       ("TABLE june 3 1 ann bob bob,ann - -", "ENTRY june 4"),
       ("ADJOURN june 3", "ENTRY june 4"),
       ("OPEN july cy", "ENTRY july 1"),
@@ -492,6 +494,7 @@ test "a valid first request isn't taken for a web page's, whatever its last word
     expect ask("d", "TABLE june 3 1 ann bob ann,bob - -") == "OK 4 CARRIED 2 0 0 1,2"
     expect ask("e", "WAITING june") == "OK 1"
     expect ask("f", "RESUME june 4 june 1 ann bob ann,bob - -") == "OK 5 CARRIED 2 0 0 3,4"
+    expect send("g", "CORRECT june 5 3 ann 1 1 HTTP/1.1\r\n") == "OK 6 HTTP/1.1 HTTP/1.1\n"
   })
 }
 

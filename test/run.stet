@@ -13,11 +13,13 @@ fn main() {
   vote_from_many_connections()
   table_many_motions()
   resume_from_many_meetings()
+  correct_many_times()
   _ = exec.stop(server, :kill, 10s)
 
   restarted = start_server()
   check_what_was_saved()
   check_what_was_tabled()
+  check_what_was_corrected()
   if exec.stop(restarted, :term, 10s) is not :exited(0) { panic("the server didn't stop cleanly") }
 }
 
@@ -88,6 +90,34 @@ fn resume_from_many_meetings() {
   if accepted != 1 or replies.count(reply => reply == "ERR NOT_TABLED") != 99 {
     panic("one meeting should get the motion, and the rest NOT_TABLED")
   }
+}
+
+// Nearly fills meeting 4 with corrections, each of which replaces a whole wording of 2,000 words.
+fn correct_many_times() {
+  (meeting, mover, movers) = (name(4), name(0), "{name(0)} {name(1)}")
+  var exchanges: List<(Text, Text)> = [("MOVE {meeting} 1 {movers} {longest_wording(2)}", "OK 2 1")]
+  for number in 3..=1_997 {
+    wording = longest_wording(number)
+    exchanges.push(
+      ("CORRECT {meeting} {number - 1} 1 {mover} 1 2000 {wording}", "OK {number} {wording}")
+    )
+  }
+
+  expect_replies(exchanges)
+}
+
+fn check_what_was_corrected() {
+  (meeting, mover) = (name(4), name(0))
+  expect_replies([
+    ("ENTRY {meeting} 1997", "OK 1997 CORRECTED 1 {mover} {question(1_997)}"),
+    ("AMEND {meeting} 1997 1 {mover} {name(1)} 2000 1 bb", "OK 1998 2"),
+    ("CORRECT {meeting} 1998 1 {mover} 1 1999 {"b".repeat(3_998)}", "ERR TOO_LONG"),
+    (
+      "CORRECT {meeting} 1998 1 {mover} 1 1999 {"b".repeat(3_997)}",
+      "OK 1999 {"b".repeat(3_997)} aa",
+    ),
+    ("SHOW {meeting} 2", `OK 2 PENDING AT 2 STRIKE 1 "aa" INSERT "bb"`),
+  ])
 }
 
 fn check_what_was_tabled() {
