@@ -3,7 +3,9 @@ import server/store
 import ./floor { Amendment, Correction, Floor, Motion, TabledFloor }
 import ./minutes { Entry, Undecided }
 import ./names { Name }
-import ./procedure { is_edit_as_asked, is_step, refusal_of, stack, stays_within_limit }
+import ./procedure {
+  is_edit_as_asked, is_step, keeps_amendments, refusal_of, stack, stays_within_limit,
+}
 import ./refusal { Refusal }
 import ./voting { Ballot, RollCall, is_quorum }
 import ./wording
@@ -105,6 +107,22 @@ pub fn Meeting.step(edit self, seq: Int, change: Change, origin: Origin?) -> Ent
   // Only its mover withdraws an item (R11).
   claim if succeeds and result is :withdrawn(id, member, _) {
     any item in stack(old @floor) { item.id == id and item.mover == member }
+  }
+
+  // **P10.** Only a motion's mover corrects it.
+  claim if succeeds and result is :corrected(id, member, ..) {
+    stack(old @floor).first() is some(motion) and motion.id == id and motion.mover == member
+  }
+
+  // **P11.** A correction changes the motion by just what the minutes say.
+  claim if succeeds and change is :correct(..) {
+    result is :corrected(_, _, edit_text, _)
+      and is_edit_as_asked(edit_text, stack(old @floor)[0].words, stack(@floor)[0].words)
+  }
+
+  // After a correction, each pending amendment still strikes and inserts the same words.
+  claim if succeeds and change is :correct(..) {
+    keeps_amendments(stack(old @floor), stack(@floor))
   }
 
   // A new motion or amendment was moved and seconded by two of its members (R4).

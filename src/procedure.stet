@@ -375,6 +375,19 @@ spec fn are_within_limit(items: [Item]) -> Bool {
   every item in items { is_within_limit(item.words) }
 }
 
+// Whether the same amendments are pending, and each would take out and put in the same words.
+pub spec fn keeps_amendments(was: [Item], now: [Item]) -> Bool {
+  now.size == was.size and every at in 1..now.size {
+    now[at] == Item { ..was[at], start: now[at].start }
+      and now[at].struck_from(now[at - 1].words) is some(struck)
+      and was[at].struck_from(was[at - 1].words) == some(struck)
+  }
+}
+
+spec fn Item.struck_from(self, target: [Text]) -> [Text]? {
+  if @is_in_range(target) { target[@start - 1..@start - 1 + @count] } else { none }
+}
+
 // Whether the two wordings differ by just what this question says. It doesn't look at the
 // amendment.
 pub spec fn is_edit_as_asked(question: [u8], before: [Text], after: [Text]) -> Bool {
