@@ -68,9 +68,16 @@ pub fn Floor.pending_ids(self) -> List<Int> {
   }
 }
 
-pub fn Floor.motion(self) -> Motion? {
+pub spec fn Floor.motion(self) -> Motion? {
   match self {
     :idle | :adjourned => none
+    :main(motion) | :primary(motion, _) | :secondary(motion, _, _) => motion
+  }
+}
+
+pub fn Floor.main_motion(self) -> Motion {
+  match self {
+    :idle | :adjourned => panic("no item is pending")
     :main(motion) | :primary(motion, _) | :secondary(motion, _, _) => motion
   }
 }
@@ -137,7 +144,7 @@ pub fn Floor.pushed(self, amendment: Amendment) -> Floor {
 // Returns the floor with its main motion corrected, if that passes the same trial. Each pending
 // amendment is pushed again, so it has to pass its own trial on the new wording too (R19).
 pub fn Floor.corrected(self, correction: Correction) -> Floor {
-  before = @motion() else panic("no motion is pending")
+  before = @main_motion()
   words = try_edit(before.wording, correction.start, correction.count, correction.words)
   if words.is_empty() { fail Refusal.empty }
 

@@ -220,7 +220,7 @@ fn Meeting.vote(self, id: Int, call: RollCall) -> Outcome {
 
 fn Meeting.correct(self, id: Int, member: Name, correction: Correction) -> Outcome {
   @check_main(id)
-  motion = @floor.motion() else panic("the motion is pending")
+  motion = @floor.main_motion()
   if not @roll.has(member) { fail Refusal.not_member }
   if member != motion.mover { fail Refusal.not_mover }
   wording.check_length(correction.words)
