@@ -2,6 +2,7 @@
 Tracks the motions and amendments before a council's meetings. It forbids a vote on a motion while
 an amendment to it is pending, and keeps minutes with the exact text of every question voted.
 A motion can be tabled with its amendments, and resumed in the same meeting or a later one.
+Its mover can correct a typing slip in it without a vote.
 SPEC.md has the line protocol, and NOTES.md what was decided where that's silent.
 
 ## Running it
@@ -18,8 +19,9 @@ Then, from bash in another terminal:
 That prints `OK 1`, `OK 2 1`, `OK 3 2` and `ERR AMENDMENT_PENDING 2`. SIGTERM stops the server. Its
 store keeps 50 to 350 MB of the disk in reserve, besides the data.
 
-The first start on data from before TABLE existed reads all the minutes once, to check their index,
-and requests wait meanwhile. Once anything has been tabled, the older build won't start on that data.
+The first start on data from before CORRECT existed reads all the minutes once, to check their
+index, and requests wait meanwhile. Once anything has been corrected, an older build won't start on
+that data.
 
 ## What's proved
 Of a change to a meeting:
@@ -33,7 +35,7 @@ Of a change to a meeting:
   earlier ones and other meetings alone. A meeting is stored as one row, and its entries as rows of
   their own, so this is claimed of `Meeting.step` and of `State.step`.
 - **Every valid change is accepted.** Any other gets the first of SPEC.md's failures 7 to 20 that
-  applies, R7's trial included. So only its mover withdraws an item, a mover and a seconder are two
+  applies, R7 and R19 included. So only its mover withdraws an item, a mover and a seconder are two
   members of the roll, and an open meeting can always be adjourned.
 - **The minutes hold the exact question.** A vote's entry has the roll call that was sent, and R8's
   text for the item as it stood before. When an amendment carries, its target changes by just what
@@ -44,6 +46,10 @@ Of a change to a meeting:
 - **TABLE and RESUME** record the roll call that was sent and the main motion's wording, and change
   nothing else if they fail. If they carry, TABLE empties the floor, and RESUME gives the items the
   meeting's next ids.
+- **Only a motion's mover corrects it (P10).** The motion changes by just the edit that was sent,
+  and the entry has the words that were taken out and put in (P11).
+- **A correction leaves each pending amendment striking and inserting the same words.** Only the
+  primary's start may change, and just as R19 says.
 - **OPEN** stores an idle meeting with the roll that was sent. No request touches another meeting's
   roll, floor or minutes.
 
@@ -90,9 +96,9 @@ Of the protocol:
 - Surviving kills, power failures and disk faults (P5 and P7), and simultaneous votes (P6), RESUMEs
   (P7) and other changes, are tested in simulation. test/run.stet also tries a kill, 100 voters and
   100 meetings that want one motion on the built server. It has 10,000 meetings, of which one is full
-  of the largest entries and one of tabled motions.
+  of the largest entries, one of tabled motions and one of corrections.
 - `stet check` compares the stored types with those in saved/, so that older data can still be read.
-  Starting on a data folder from before TABLE was only tried by hand.
+  Starting on a data folder from before CORRECT or TABLE was only tried by hand.
 - Before each save, the server also checks that no item has left the stack twice, and that no entry
   was changed or removed.
 
