@@ -20,72 +20,76 @@ That prints `OK 1`, `OK 2 1`, `OK 3 2` and `ERR AMENDMENT_PENDING 2`. SIGTERM st
 store keeps 50 to 350 MB of the disk in reserve, besides the data.
 
 The first start on data from before CORRECT existed reads all the minutes once, to check their
-index, and requests wait meanwhile. Once anything has been corrected, an older build won't start on
-that data.
+index, and refuses connections meanwhile (9 s for 4.7 GB). Once anything has been corrected, an
+older build won't start on that data.
 
 ## What's proved
-Of a change to a meeting:
-- **The vote gate (P1)** allows a vote exactly when it's on the top item, every name is on the roll,
-  none repeats, and more than half of the roll is listed. No vote is recorded without such a quorum,
-  and no VOTE on an item with an amendment above it. A vote carries exactly when the ayes outnumber
-  the noes.
-- **The splice (P2)** refuses exactly the invalid ranges, and otherwise replaces just the words in
-  range. A pending motion always has words.
-- **The step (P3)** changes nothing when it refuses. Otherwise it adds exactly one entry, leaving the
-  earlier ones and other meetings alone. A meeting is stored as one row, and its entries as rows of
-  their own, so this is claimed of `Meeting.step` and of `State.step`.
-- **Every valid change is accepted.** Any other gets the first of SPEC.md's failures 7 to 20 that
-  applies, R7 and R19 included. So only its mover withdraws an item, a mover and a seconder are two
-  members of the roll, and an open meeting can always be adjourned.
-- **The minutes hold the exact question.** A vote's entry has the roll call that was sent, and R8's
-  text for the item as it stood before. When an amendment carries, its target changes by just what
-  that text says. The entries for new, withdrawn, tabled and lapsed items have R8's text too.
-- **Nothing else on the floor changes.** A new item has the words and range that were sent. A VOTE
-  or a withdrawal pops just its own item. A carried amendment changes only its target's words, and
-  never a primary's start or count. A failed or withdrawn one changes no words.
-- **TABLE and RESUME** record the roll call that was sent and the main motion's wording, and change
-  nothing else if they fail. If they carry, TABLE empties the floor, and RESUME gives the items the
-  meeting's next ids.
-- **Only a motion's mover corrects it (P10).** The motion changes by just the edit that was sent,
-  and the entry has the words that were taken out and put in (P11).
-- **A correction leaves each pending amendment striking and inserting the same words.** Only the
-  primary's start may change, and just as R19 says.
-- **OPEN** stores an idle meeting with the roll that was sent. No request touches another meeting's
-  roll, floor or minutes.
+The numbers such as P1 and R8 are SPEC.md's. These rules are proved of one request at a time, on a
+working disk. That they hold through a kill or with several callers at once is only tested.
 
-Of every save, whichever request makes it:
+Of a change to a meeting:
+- **A VOTE needs the top item and a quorum (P1).** Every name is on the roll, none repeats, and more
+  than half of the roll is listed. So nobody votes on an item while an amendment to it is pending.
+  It carries exactly when the ayes outnumber the noes.
+- **An edit replaces just the words in its range (P2),** and only an invalid range gets RANGE. A
+  pending motion always has words.
+- **A refusal changes nothing, and an accepted change adds exactly one entry (P3).** No request
+  touches earlier entries, or another meeting's roll, floor or minutes.
+- **A change is refused just when SPEC.md says,** with the first of its failures 7 to 20 that
+  applies. So only its mover withdraws an item, a mover and a seconder are two members of the roll,
+  and an open meeting can always be adjourned.
+- **The minutes hold the exact question (R8)** of each item that's moved, voted on or withdrawn, and
+  the roll call that was sent. When an amendment carries, its target changes by just what that
+  question says. A tabled or lapsed item's exact question is kept for SHOW.
+- **Nothing else on the floor changes.** A new item has the words and range that were sent. A VOTE
+  or a withdrawal takes just its own item off the floor. A carried amendment changes only its
+  target's words, and a failed or withdrawn one changes no words.
+- **TABLE and RESUME** record the roll call that was sent and the main motion's wording, and change
+  nothing else if the vote fails. If it carries, TABLE empties the floor, and RESUME gives the items
+  the meeting's next ids.
+- **Only a motion's mover corrects it (P10).** The motion changes by just the edit that was sent,
+  and the entry has the words that were taken out and put in (P11). Nothing limits that edit to a
+  typing slip: it can replace any words, even those that an amendment put in.
+- **A correction leaves each pending amendment striking and inserting the same words.** The primary
+  amendment's start moves with its words, and a correction that overlaps them is refused (R19).
+- **OPEN** stores an idle meeting with the roll that was sent.
+
+Of the stored data, whichever request changes it:
 - No entry is changed or removed. A meeting's entries run from 1 to its latest, which is at most
-  2,000, and no two give a new item the same id.
-- No item leaves the stack twice, or comes back to it under the same id.
-- **A tabled motion is never lost or resumed twice (P7).** It waits, unchanged, until one save puts
-  it on one meeting's floor. It never waits again under that id, and where it went never changes.
+  2,000, and no id is used for two of its items.
+- No item leaves the floor twice, or comes back to it under the same id.
+- **A tabled motion is never lost or resumed twice (P7).** It waits, unchanged, until it's put on
+  one meeting's floor. It never waits again under its old id, and where it went never changes.
 - **It comes back as it was tabled (P8):** the same items in the same order, with only their ids
-  changed. So the vote gate has its amendments settled first.
-- **Nothing starts or stops waiting (P9)** unless that meeting's latest entry is a vote for it, with
-  a quorum of its roll and more ayes than noes.
-- No meeting is deleted, its roll is fixed, and once adjourned it never changes.
+  changed. So its amendments are still settled first.
+- **Nothing is tabled or resumed without a vote (P9)** in the minutes of the meeting that does it,
+  with a quorum of that meeting's roll and more ayes than noes.
+- No meeting is deleted, and its roll is fixed. Once it has adjourned, its floor and minutes never
+  change, though its tabled motions can still be resumed elsewhere.
 - No pending or waiting wording passes 4,000 bytes, or would if its amendments carried. A roll has
   at most 100 names, all different, and there are at most 10,000 meetings.
 
 Of the protocol:
 - A line that's read as a request is just the bytes that were sent, and at most 8,192 of them.
-- A line gets the first of SPEC.md's failures 2 to 6 that applies. Any other gives a request with
+- A badly formed line gets the first of SPEC.md's failures 2 to 6 that applies. Any other is read as
   just the names, numbers and words that it held.
 - Each OK reply is SPEC.md's text for what's stored. LIST has every meeting, in the order opened, and
-  WAITING has every motion that waits in the meeting, in the order tabled. SHOW of an item that has
-  left the stack has the status and question of the entry that ended it, or if it was resumed, where
-  it went and its question as tabled.
+  WAITING has every motion that waits in the meeting, in the order tabled.
+- SHOW of an item that has left the floor says how it ended, with its question as it stood then. If
+  it was resumed, SHOW says where it went.
 
 ### Where the proofs stop
-- The claims compare the code with SPEC.md's rules as they're restated in src/procedure.stet and
-  src/interface.stet, and at the end of src/state.stet. A misreading there would be proved too.
-- They take the store's tables on trust, and say nothing of the disk or the network. They cover
-  reading a line, parsing it, carrying it out and wording its OK, but not the rest of talk.stet,
-  which joins those up.
-- Parsing and `Meeting.step` never panic. The other claims are about calls that return.
-- The gapless numbers, the rules on ids and items, that a motion waits only once, the order tabled,
-  the list of meetings and the limits are proved of a new server, and to be kept by each save.
-  Nothing checks them of a data folder at startup.
+- There's no login, so a mover or a voter is just a name in a request. Any caller can send any name.
+- The claims compare the code with SPEC.md's rules as they're restated for the prover, mostly in
+  src/procedure.stet, src/interface.stet and the end of src/state.stet. A misreading there would be
+  proved too.
+- They take the store on trust, and say nothing of the disk or the network. Reading a line, parsing
+  it, carrying it out and wording its OK are each proved. The code in src/talk.stet that joins those
+  up, and sends the OK only once the change is on disk, is only tested.
+- Parsing a line and applying a meeting's rules never panic. That isn't proved of the rest, such as
+  reading and storing the data, where a panic would close the connection with no reply.
+- The rules on stored data are proved of a folder that starts empty and is changed only by this
+  code. Nothing checks them of an existing folder at startup.
 
 ## What's only tested or checked
 - That only a line over the limit gets LINE_TOO_LONG, how refusals are spelled, and answering lines
