@@ -37,3 +37,60 @@ None of these breaks SPEC.md, but each could hurt a user. The one that matters m
    first just one ENTRY failed. About 47,000 large changes later, every change had its connection
    closed, even an OPEN. The log says that a restart won't cure it, and README.md doesn't say how to
    keep a backup.
+
+## 2027-01-06, second review, of 8338f0a
+**Three bugs, all where the server is short of open files, memory or room for terminals.** I saw no
+wrong reply, and no loss of a change that got OK. I read the code against SPEC.md, and tried these
+on the built server, which the first review didn't:
+- A store of 30 GB, limits of 64 to 4,096 open files, and memory limits of 32 MB to 1 GB.
+- Syncs that take up to 130 s, and syncs and writes that fail with EIO or ENOSPC, all injected with
+  strace and followed by a kill. A trace shows the sync before the OK.
+- Old and new terminals beside callers that flood it with queries or empty lines, and 8,000 queries
+  at once. All were answered, though one such burst from new terminals took 37 s. Repeats took under 4 s.
+- Every first byte, a valid first line that ends as HTTP does and is cut at each byte, and web
+  requests with URLs of up to 1.5 MB or sent in pieces.
+- Other signals, closed standard streams, and a DATA that's relative, holds other files, or lies
+  inside another server's.
+
+Not tried: a real power failure, a really full disk, or a jump of the clock.
+
+### Bugs, worst first
+1. **As the minutes grow, the server runs out of open files and stops taking changes.**
+   - Input: start it with `ulimit -n 1024`, both soft and hard. Connect 448 terminals, and send one
+     query from each. On 48 of them, fill meeting after meeting: `OPEN m ann,bob`,
+     `MOVE m 1 ann bob x`, and then `CORRECT m seq 1 ann 1 1 WORD` up to entry 1,999, where each WORD
+     is 4,000 bytes of random base64.
+   - Right: each gets OK. SPEC.md allows 10,000 such meetings, NOTES.md says that 448 terminals fit
+     under this limit, and the disk was sound, with over 45 GB free.
+   - Seen: at about 1,000 meetings (15 GB, after 7 minutes), all 48 were closed with no reply. The
+     log repeats "a flush or a merge failed", and says once that the limit on open files was reached.
+     With only 16 terminals, the same happened at about 2,000 meetings (30 GB).
+   - After a restart on that data, one terminal alone could work. But only 77 were served, and the
+     78th was neither answered nor closed in 20 s. With those connected, changes stopped again after
+     1,691 more. Under a limit of 4,096, all worked. Under a limit of 128, about 1 GB and 48
+     terminals are enough to see it. Neither README.md nor NOTES.md says that data needs open files.
+2. **Callers that send less than 16 MiB ahead can hang, if memory was short for a moment.**
+   - Input: start it with `STET_MEMORY=256M`. Ten callers at once each send two meetings like those
+     above (15,985,360 bytes), and read no reply until they've sent it all.
+   - Right: all ten finish. NOTES.md says that a caller may send 16 MiB ahead without reading.
+   - Seen: two callers hung in one run, and four in another. Their meetings stood at about entry 100.
+     They were still stuck three minutes after the others had left, with the server down to 19 MB and
+     nothing in its log. A caller that starts to read gets all its OKs. It also happens with 3 callers
+     at 64M and with 20 at 512M, but not with one alone, or with 20 at 1G.
+3. **A full server drops a terminal that's partway through its first request.**
+   - Input: under `ulimit -n 1024`, one terminal sends `OPEN june ann,b` and pauses. Then 447 others
+     each send `LIST`, and 7 s later one more connects. The first then sends `ob` and LF.
+   - Right: the newcomer is closed, and the first gets `OK 1`. NOTES.md says that a newcomer takes the
+     place only of "one that has sent nothing yet", and that nobody times out partway through a line.
+   - Seen: the newcomer is served, and the first is closed with no reply. A terminal that has already
+     had one reply does keep its place.
+
+### For the owner to decide
+1. **A caller that sends a batch and closes without reading has most of it dropped.** Of 50 whole
+   OPEN lines sent that way, just the first two were carried out, and nothing was logged. None got
+   OK, so P5 holds, but R13 speaks of discarding only a last line with no LF. A script has to read
+   its replies.
+2. **A plain copy of a busy server's DATA is usually no backup.** Five of six such copies wouldn't
+   start, for a missing `.table` file, and three of those had been copied without any error. This
+   adds to points 4 and 5 above. The server's log recommends `stet deploy backup`, which I didn't
+   try, and README.md doesn't mention.
