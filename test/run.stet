@@ -1,7 +1,7 @@
 // Runs the built server at SPEC.md's largest sizes, on real sockets and a real disk.
 import exec
 import tasks
-import ./harness { expect_replies, send, start_server }
+import ./harness { expect_replies, send, start_server, stop_server }
 
 fn main() {
   server = start_server()
@@ -17,7 +17,7 @@ fn main() {
   check_what_was_saved()
   check_what_was_tabled()
   check_what_was_corrected()
-  if exec.stop(restarted, :term, 10s) is not :exited(0) { panic("the server didn't stop cleanly") }
+  stop_server(restarted)
 }
 
 fn fill_server() {
