@@ -2,6 +2,7 @@
 // the program's path in PROGRAM and a free port in PORT.
 import codec
 import exec
+import io
 import net
 import settings
 import system
@@ -41,6 +42,8 @@ pub fn start_server(limits: Limits = Limits {}) -> exec.Child {
 pub fn stop_server(take server: exec.Child) {
   if exec.stop(server, :term, 10s) is not :exited(0) { panic("the server didn't stop cleanly") }
 }
+
+pub fn remove_data() { io.remove_tree("data") }
 
 pub fn connect() -> net.Conn {
   net.connect("127.0.0.1", settings.port("PORT") else panic("PORT isn't set"))
