@@ -22,6 +22,7 @@
 11. Only a motion's mover corrects it.
 12. Every correction is in the minutes, with the words that it took out and put in, and earlier
     entries stay as they were.
+13. Within the limits that README.md gives, on a sound disk, a caller that reads gets every reply.
 
 ## Other rules
 - Data from before CORRECT or TABLE existed still opens, in the latter case with nothing waiting.
@@ -33,7 +34,7 @@
   `FLOOR june HTTP/1.1`, or if it begins as TLS or STUN does.
 - A change whose connection the disk closed may have been saved. Sending it again is safe, because of
   `seq`. The cause is logged, and a query of damaged data ends the same way.
-- When no more terminals fit (448, if `ulimit -Hn` is 1,024), a new one takes the place of one that
+- When no more terminals fit (96, if `ulimit -Hn` is 1,024), a new one takes the place of one that
   has sent nothing yet, or else is closed. If memory runs out, a connection with a change in progress
   is reset.
 - `stet needs -v` lists the optional storage settings. BACKUP_SENT names a folder that the server

@@ -23,6 +23,29 @@ The first start on data from before CORRECT existed reads all the minutes once, 
 index, and refuses connections meanwhile (9 s for 4.7 GB). Once anything has been corrected, an
 older build won't start on that data.
 
+### Open files
+The store keeps all of its files open, so the minutes need more of them as they grow.
+**Make the hard limit on open files (`ulimit -Hn`) at least 128, plus 1.5 for each meeting.** So
+16,384 covers the most that SPEC.md allows. With less than 512M of memory the store writes smaller
+files, so count 3 for each meeting at 256M, and 6 at 128M.
+
+Terminals get up to an eighth of the limit (96 of 1,024), and any more are closed at once. The rule
+allows for them, and for meetings that are full of the largest entries. Here is what was measured.
+The largest data, some 330 GB, wasn't tried.
+
+| Full meetings | Memory | Data | Open files besides terminals |
+|-|-|-|-|
+| 3,000, of corrections | 24G | 47 GB | 1,590 |
+| 288, of tabling and resuming | 24G | 9 GB | 293 |
+| 384, of corrections | 256M | 6 GB | 398 |
+| 384, of corrections | 128M | 6 GB | 790 |
+
+If the limit is too low, a change has its connection closed with no reply, new terminals may go
+unanswered, or the server doesn't start. The log says "The system's limit on open files has been
+reached". Nothing that got OK is lost. Stop the server, raise the limit, start it again on the same
+DATA, and send the unanswered changes again. Only root can raise a hard limit, as by
+`ulimit -n 16384` in the shell that starts the server, or `LimitNOFILE=16384` in a systemd unit.
+
 ## What's proved
 The numbers such as P1 and R8 are SPEC.md's. These rules are proved of one request at a time, on a
 working disk. That they hold through a kill or with several callers at once is only tested.

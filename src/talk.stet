@@ -25,6 +25,10 @@ pub const options: listener.Options = listener.Options {
   write_timeout: forever,
   shutdown_timeout: 4s,
   limits: tasks.Limits { cpu: :per_slice(10s), memory: 4 * max_unread_requests },
+
+  // A terminal opens no files, but the store keeps all of its own open and can't take any back as
+  // the minutes grow. This leaves it seven eighths of the limit, as README.md's rule assumes.
+  files_per_connection: 7,
 }
 
 pub fn handle_connection(edit connection: listener.Connection) {

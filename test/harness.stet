@@ -14,8 +14,11 @@ pub data Limits { open_files: Int? = none, memory_mib: Int? = none }
 
 pub fn start_server(limits: Limits = Limits {}) -> exec.Child {
   program = Env.get("PROGRAM") else panic("PROGRAM isn't set")
-  var options =
-    exec.Start { error: :inherit, settings: [exec.EnvVar { name: "DATA", value: "data" }] }
+  var options = exec.Start {
+    error: :inherit,
+    settings: [exec.EnvVar { name: "DATA", value: "data" }],
+  }
+
   if limits.open_files is some(most) {
     options.limits.push(exec.ResourceLimit { resource: :files, soft: most, hard: most })
   }
@@ -117,8 +120,10 @@ pub fn connect_terminals(most: Int) -> List<Terminal> {
 // Opens a meeting, and fills it up to entry 1,999 with corrections that don't compress. The
 // requests are 8 MB, and take 16 MB of the disk.
 pub fn full_meeting(name: Str) -> List<Exchange> {
-  var exchanges: List<Exchange> =
-    [("OPEN {name} ann,bob", "OK 1"), ("MOVE {name} 1 ann bob x", "OK 2 1")]
+  var exchanges: List<Exchange> = [
+    ("OPEN {name} ann,bob", "OK 1"),
+    ("MOVE {name} 1 ann bob x", "OK 2 1"),
+  ]
   for number in 3..=1_999 {
     word = codec.base64(Random.bytes(3_000))
     exchanges.push(("CORRECT {name} {number - 1} 1 ann 1 1 {word}", "OK {number} {word}"))

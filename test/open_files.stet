@@ -8,9 +8,9 @@ import ./harness {
 fn main() {
   for open_files in [128, 300, 1_024] { check_share_of_terminals(open_files) }
   fill_under_a_low_limit()
-  for (memory_mib, files_per_meeting, meetings) in [(128, 4, 12), (256, 2, 4), (512, 1, 2)] {
+  for (memory_mib, meetings) in [(128, 12), (256, 4), (512, 2)] {
     remove_data()
-    fill_at_readme_limit(memory_mib, 128 + files_per_meeting * meetings, meetings)
+    fill_at_readme_limit(memory_mib, meetings)
   }
 
   recover_from_too_low_a_limit()
@@ -24,7 +24,8 @@ fn fill_under_a_low_limit() {
 }
 
 // With the limit that README.md asks for, every change gets its OK, however many terminals connect.
-fn fill_at_readme_limit(memory_mib: Int, open_files: Int, meetings: Int) {
+fn fill_at_readme_limit(memory_mib: Int, meetings: Int) {
+  open_files = 128 + meetings * 3 / 2 * (512 / memory_mib)
   server = start_server(Limits { open_files, memory_mib })
   var terminals = connect_terminals(open_files)
   fill_meetings(edit terminals, meetings)
