@@ -12,24 +12,28 @@ import server/listener
 // The server is short of nothing that isn't limited here.
 pub data Limits { open_files: Int? = none, memory_mib: Int? = none }
 
-pub fn start_server(limits: Limits = Limits {}) -> exec.Child {
-  program = Env.get("PROGRAM") else panic("PROGRAM isn't set")
-  var options = exec.Start {
-    error: :inherit,
-    settings: [exec.EnvVar { name: "DATA", value: "data" }],
-  }
+fn program() -> exec.Command {
+  exec.any_program(Env.get("PROGRAM") else panic("PROGRAM isn't set"))
+}
 
+fn options(limits: Limits) -> exec.Start {
+  var start = exec.Start { error: :inherit, settings: [exec.EnvVar { name: "DATA", value: "data" }] }
   if limits.open_files is some(most) {
-    options.limits.push(exec.ResourceLimit { resource: :files, soft: most, hard: most })
+    start.limits.push(exec.ResourceLimit { resource: :files, soft: most, hard: most })
   }
 
   if limits.memory_mib is some(most) {
-    options.settings.push(exec.EnvVar { name: "STET_MEMORY", value: system.any_setting("{most}M") })
+    start.settings.push(exec.EnvVar { name: "STET_MEMORY", value: system.any_setting("{most}M") })
   }
 
-  :started(server) =
-    exec.start(exec.any_program(program), options) else panic("the server didn't start")
+  start
+}
 
+// Runs a server that's expected to exit by itself.
+pub fn run_server() -> exec.RunResult { exec.run(program(), options(Limits {}), timeout: 30s) }
+
+pub fn start_server(limits: Limits = Limits {}) -> exec.Child {
+  :started(server) = exec.start(program(), options(limits)) else panic("the server didn't start")
   for _ in 0..600 {
     _ = connect() catch _ {
       _ = tasks.sleep(50ms)
