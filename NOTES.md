@@ -23,6 +23,8 @@
 12. Every correction is in the minutes, with the words that it took out and put in, and earlier
     entries stay as they were.
 13. Within the limits that README.md gives, on a sound disk, a caller that reads gets every reply.
+14. A backup made and restored as README.md says has every change that got OK before it, byte for
+    byte.
 
 ## Other rules
 - Data from before CORRECT or TABLE existed still opens, in the latter case with nothing waiting.

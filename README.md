@@ -36,7 +36,7 @@ The largest data, some 330 GB, wasn't tried.
 | Full meetings | Memory | Data | Open files besides terminals |
 |-|-|-|-|
 | 3,000, of corrections | 24G | 47 GB | 1,590 |
-| 288, of tabling and resuming | 24G | 9 GB | 293 |
+| 432, of tabling and resuming | 24G | 15 GB | 375 |
 | 384, of corrections | 256M | 6 GB | 398 |
 | 384, of corrections | 128M | 6 GB | 790 |
 
@@ -45,6 +45,39 @@ unanswered, or the server doesn't start. The log says "The system's limit on ope
 reached". Nothing that got OK is lost. Stop the server, raise the limit, start it again on the same
 DATA, and send the unanswered changes again. Only root can raise a hard limit, as by
 `ulimit -n 16384` in the shell that starts the server, or `LimitNOFILE=16384` in a systemd unit.
+
+## Backups
+**Never copy a running server's folder.** Its files keep changing, so the copy usually won't start,
+even if it was made without an error. A backup that's made as follows has every change that got OK
+before it, byte for byte. Here DATA is `data`, and `$pid` is the server's process id.
+
+Stop the server, and wait until it has gone. If a service manager runs it, stop it through that.
+
+    kill -TERM "$pid" && while kill -0 "$pid" 2>/dev/null; do sleep 1; done
+
+Copy the whole folder to a new one. It's a backup only if this prints `done`.
+
+    mkdir backup && cp -a data/. backup && diff -r data backup && sync && echo done
+
+Then start the server again. Keep backups on another disk, and keep the older ones too, since a copy
+includes any damage that hasn't shown yet. The log suggests `stet deploy backup` at each start, but
+these steps don't need it.
+
+To restore, stop the server in the same way, and rename what's left of `data`, so that old and new
+files aren't mixed. Start the server once this prints `done`. Changes since the backup are gone.
+
+    mkdir data && cp -a backup/. data && diff -r backup data && sync && echo done
+
+### How damage shows
+- **In old minutes,** it isn't noticed at startup. A query that reaches it has its connection closed
+  with no reply, and the log says `damaged_row`. Sooner or later the log says that a `.table` file
+  "is damaged", and then changes in every meeting are closed too. A restart doesn't help, so restore.
+- **In recent changes,** which are in `state.0` and `state.1`, the server won't start. It exits with
+  4, and the log says that the journal "is damaged" or "is cut short". Restore.
+- **In the latest write after a kill or a power failure, it can lose a change that got OK.** That
+  looks like a write that was never finished, so the server drops it and starts as usual. Only the
+  log tells, with a line that ends "They were saved in state.torn". If you see that, check each
+  meeting's latest entry against what the terminals were told.
 
 ## What's proved
 The numbers such as P1 and R8 are SPEC.md's. These rules are proved of one request at a time, on a

@@ -105,11 +105,14 @@ fn lose_the_latest_write() {
 fn cut_latest_write_after(signal: unix.SignalKind) {
   remove_data()
   server = start_server()
-  expect_replies([("OPEN earlier ann", "OK 1"), ("OPEN latest ann", "OK 1")])
+  expect_replies([("OPEN earlier ann", "OK 1"), ("OPEN the-last-one ann", "OK 1")])
   _ = exec.stop(server, signal, 10s)
 
   journal = io.read("data/state.1")
-  io.save("data/state.1", journal[..journal.find_bytes("latest") else panic("it wasn't saved")])
+  io.save(
+    "data/state.1",
+    journal[..journal.find_bytes("the-last-one") else panic("it wasn't saved")],
+  )
 }
 
 // Runs the command in README.md that begins with `start`, and returns whether it succeeded.
