@@ -23,6 +23,18 @@ The first start on data from before CORRECT existed reads all the minutes once, 
 index, and refuses connections meanwhile (9 s for 4.7 GB). Once anything has been corrected, an
 older build won't start on that data.
 
+### Sending a batch
+**If a caller closes with replies unread, its requests are carried out in order up to some point,
+each wholly, and none after.** That point may be the very start, and nothing is logged. One that
+closes only its sending side, and reads on, has every whole line answered. So a script should read a
+reply for each line before it closes.
+
+If it didn't, it can find where its batch stopped on a new connection. Ask for the entry that each
+change would have added: `ENTRY meeting 1` for an OPEN, and otherwise entry `seq` + 1. The first
+change whose entry is missing, or is another change's, was refused or never reached. Send the batch
+again from there. Nothing acts twice, even if the server was still working through the old batch,
+since a change that has been made gets EXISTS or another refusal, usually STALE.
+
 ### Open files
 The store keeps all of its files open, so the minutes need more of them as they grow.
 **Make the hard limit on open files (`ulimit -Hn`) at least 128, plus 1.5 for each meeting.** So

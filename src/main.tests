@@ -288,6 +288,12 @@ test "the server agrees with the model through kills and power failures (P4, P5)
 
 // Asks for all that the server knows of the model's meetings, and expects what the model says.
 fn expect_state_of(take model: Model) {
+  queries = all_queries(model)
+  replies = queries.map(query => model.reply(query))
+  expect ask("reader", queries.join("\n")).lines() == replies.map(reply => reply[..])
+}
+
+fn all_queries(model: Model) -> List<Text> {
   var queries: List<Text> = ["LIST"]
   for name, meeting in model.meetings {
     queries.extend(["FLOOR {name}", "WAITING {name}"])
@@ -295,8 +301,36 @@ fn expect_state_of(take model: Model) {
     for id in 1..=meeting.item_count + 1 { queries.push("SHOW {name} {id}") }
   }
 
-  replies = queries.map(query => model.reply(query))
-  expect ask("reader", queries.join("\n")).lines() == replies.map(reply => reply[..])
+  queries
+}
+
+test "a batch that's closed unread is carried out up to some point, and no further (R20)" (
+  seed: u64,
+) {
+  scenarios.run(main, () => {
+    var rng = random.new(seed), model = Model {}, stream = List<u8>()
+    var stages: List<Model> = [model]
+    for _ in 0..20 {
+      request = traffic.next_request(edit rng, model)
+      _ = model.reply(request)
+      stream.extend("{request}\n")
+      stages.push(model)
+    }
+
+    // The caller leaves while the disk is busy with any one of the changes.
+    set_disk_fault(:slow(100ms), optional: true)
+    _ = write_bytes("script", stream, 0s)
+    wait(50ms * rng.below(20))
+    close("script")
+    wait(10s)
+
+    queries = all_queries(model)
+    replies = ask("reader", queries.join("\n"))
+    expect stages.any(stage => {
+      var reached = copy stage
+      queries.map(query => reached.reply(query)).join("\n") == replies
+    })
+  })
 }
 
 // This runs many times, each with a different fault inside `simulate`: a kill, a power failure, a

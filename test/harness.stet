@@ -17,7 +17,11 @@ fn program() -> exec.Command {
 }
 
 fn options(limits: Limits) -> exec.Start {
-  var start = exec.Start { error: :inherit, settings: [exec.EnvVar { name: "DATA", value: "data" }] }
+  var start = exec.Start {
+    error: :inherit,
+    settings: [exec.EnvVar { name: "DATA", value: "data" }],
+  }
+
   if limits.open_files is some(most) {
     start.limits.push(exec.ResourceLimit { resource: :files, soft: most, hard: most })
   }
@@ -77,6 +81,12 @@ pub fn Terminal.send(edit self, requests: [Text]) -> List<Text> {
   }
 
   replies
+}
+
+// Sends all of the requests, and reads nothing.
+pub fn Terminal.send_ahead(edit self, exchanges: [Exchange]) {
+  @connection.send("{exchanges.map(exchange => exchange.0).join("\n")}\n")
+  @connection.flush()
 }
 
 pub fn Terminal.read_reply(edit self) -> Text { @connection.read_line(1 << 20).utf8_lossy() }
