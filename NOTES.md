@@ -1,12 +1,5 @@
 # Notes
 
-## Open questions
-1. What should CORRECT do to a pending amendment? Its ticket allows a correction "at any stage", but
-   an amendment names its words by position, so rule 3 below and the 4,000-byte limit could break.
-   For now they outrank the ticket, as SPEC.md's R19 says: the amendment's `start` follows its words,
-   and a correction is refused if it overlaps them (even to retype them unchanged), or if the
-   amendment would then empty or overfill the motion. It can be made once the amendment is settled.
-
 ## Rules that must always hold
 1. Nobody votes on a motion while an amendment to it is pending. A vote to table it decides neither.
 2. No vote counts without a quorum, or with a stranger or a repeated name in it.
