@@ -1,19 +1,77 @@
 // Callers that send a whole batch before they read any reply, to a server that's short of memory.
+import exec
 import tasks
 import ./harness {
-  Exchange, Limits, Terminal, expect_reply, full_meeting, start_server, stop_server,
+  Exchange, Limits, Terminal, expect_replies, expect_reply, full_meeting, remove_data, start_server,
+  stop_server,
 }
 
 fn main() {
-  server = start_server(Limits { memory_mib: 256 })
-  send_together(List.filled_by(10, i => full_meeting("a{i}") + full_meeting("b{i}")))
+  for (memory_mib, callers) in [(64, 12), (128, 12), (256, 24), (512, 24)] {
+    send_random_amounts(memory_mib, callers)
+  }
+
+  go_on_once_others_leave()
+
+  server = start_with_a_motion(256)
+  _ = tasks.map_index(10, i => send_then_read(full_meeting("a{i}") + full_meeting("b{i}")))
   stop_server(server)
 }
 
-fn send_together(batches: [List<Exchange>]) {
-  _ = tasks.map(batches, batch => {
-    var terminal = Terminal()
-    terminal.send_ahead(batch)
-    for exchange in batch { expect_reply(exchange, terminal.read_reply()) }
-  })
+// Every caller that keeps to README.md's rule finishes, and so does one that reads as it goes.
+fn send_random_amounts(memory_mib: Int, callers: Int) {
+  server = start_with_a_motion(memory_mib)
+  most = min(16 << 20, (memory_mib << 20) / 16)
+  sizes = List.filled_by(callers, i => if i % 2 == 0 { most } else { Random.below(most) })
+  Log.line("at {memory_mib}M, sending {sizes} bytes ahead")
+  _ = tasks.all(
+    () => tasks.map(sizes, size => send_then_read(batch_of(size))),
+    () => read_as_it_goes("steady"),
+  )
+  stop_server(server)
+}
+
+// Callers that never read may make others wait to send ahead, but only while they stay.
+fn go_on_once_others_leave() {
+  server = start_with_a_motion(256)
+  batch = batch_of(16 << 20)
+  _ = tasks.all(
+    () => tasks.within(6s, () => tasks.map_index(12, _ => never_read(batch))),
+    () => {
+      _ = tasks.sleep(3s)
+      tasks.all(() => send_then_read(batch), () => read_as_it_goes("steady"))
+    },
+  )
+  stop_server(server)
+}
+
+fn send_then_read(batch: [Exchange]) {
+  var terminal = Terminal()
+  terminal.send_ahead(batch)
+  for exchange in batch { expect_reply(exchange, terminal.read_reply()) }
+}
+
+fn never_read(batch: [Exchange]) {
+  var terminal = Terminal()
+  terminal.send_ahead(batch) catch _ { return }
+  _ = tasks.sleep(forever)
+}
+
+fn read_as_it_goes(meeting: Str) {
+  var terminal = Terminal()
+  for exchange in full_meeting(meeting).first_items(200) { terminal.expect_replies([exchange]) }
+}
+
+fn start_with_a_motion(memory_mib: Int) -> exec.Child {
+  remove_data()
+  server = start_server(Limits { memory_mib })
+  expect_replies([("OPEN a ann,bob", "OK 1"), ("MOVE a 1 ann bob {"x".repeat(4_000)}", "OK 2 1")])
+  server
+}
+
+// Returns requests of nearly `size` bytes. The first few KB get more replies than a socket holds.
+fn batch_of(size: Int) -> List<Exchange> {
+  show: Exchange = ("SHOW a 1", "OK 1 PENDING {"x".repeat(4_000)}")
+  filler: Exchange = ("x".repeat(8_191), "ERR UNKNOWN_COMMAND")
+  List.filled(1_800, show) + List.filled(max(size / 8_192 - 2, 0), filler)
 }
