@@ -22,8 +22,8 @@
 ## Other rules
 - Data from before CORRECT or TABLE existed still opens, in the latter case with nothing waiting.
 - No connection times out, whether it's silent, partway through a line, or not reading its replies.
-- A caller may send 16 MiB of requests ahead without reading any reply. Past that, the server reads
-  no more from it until it reads.
+- A caller that sends further ahead than README.md allows isn't closed. The server may just read no
+  more from it until it reads.
 - If PORT or DATA is unset or empty, the server exits with 2. It creates DATA's folder if need be.
 - A connection opens like a web page's if its first line has HTTP's form, such as `GET / HTTP/1.1` or
   `FLOOR june HTTP/1.1`, or if it begins as TLS or STUN does.

@@ -35,6 +35,22 @@ change whose entry is missing, or is another change's, was refused or never reac
 again from there. Nothing acts twice, even if the server was still working through the old batch,
 since a change that has been made gets EXISTS or another refusal, usually STALE.
 
+### Memory
+The server's memory limit is STET_MEMORY, as in `STET_MEMORY=256M`, or else its container's.
+**Before it reads a reply, each caller may send a sixteenth of that limit, up to 16 MiB.** So 256M
+allows the full 16 MiB. That was measured with 27 such callers at once, at 64M, 128M and 256M. A
+caller that sends more may be stuck until it reads.
+
+While half of the memory is in use, callers send ahead one at a time, and the others wait until that
+one has read its replies or left. So a script with several connections mustn't put off reading one
+until it has sent on another. A caller that reads as it sends never waits for a turn.
+
+**Make the limit at least 256M, and at least 4M for each terminal.** That was measured up to 1G,
+with 9,900 meetings and every terminal sending ahead, making the largest changes or asking for LIST.
+Lighter use needs much less. If memory does run out, connections are reset, and the log says
+"task stopped: Memory". Nothing that got OK is lost. Raise the limit, and send the unanswered
+changes again.
+
 ### Open files
 The store keeps all of its files open, so the minutes need more of them as they grow.
 **Make the hard limit on open files (`ulimit -Hn`) at least 128, plus 1.5 for each meeting.** So
@@ -175,7 +191,8 @@ Of the protocol:
   was changed or removed.
 
 ## Where things are
-In src/, talk.stet handles a connection, protocol.stet parses a line, and commands.stet and
-queries.stet word the replies. state.stet has the stored tables. The rules are in meeting.stet,
-floor.stet, voting.stet and wording.stet, which use no network or disk. procedure.stet and
-interface.stet are only for claims, and must never call the code that they check.
+In src/, talk.stet handles a connection, and room.stet says when it may read ahead. protocol.stet
+parses a line, and commands.stet and queries.stet word the replies. state.stet has the stored
+tables. The rules are in meeting.stet, floor.stet, voting.stet and wording.stet, which use no
+network or disk. procedure.stet and interface.stet are only for claims, and must never call the code
+that they check.

@@ -12,13 +12,18 @@ fn main() {
   }
 
   go_on_once_others_leave()
+  send_on_several_before_reading()
+  fill_two_meetings_each()
+}
 
+fn fill_two_meetings_each() {
   server = start_with_a_motion(256)
   _ = tasks.map_index(10, i => send_then_read(full_meeting("a{i}") + full_meeting("b{i}")))
   stop_server(server)
 }
 
 // Every caller that keeps to README.md's rule finishes, and so does one that reads as it goes.
+// Those that have finished stay connected.
 fn send_random_amounts(memory_mib: Int, callers: Int) {
   server = start_with_a_motion(memory_mib)
   most = min(16 << 20, (memory_mib << 20) / 16)
@@ -45,10 +50,24 @@ fn go_on_once_others_leave() {
   stop_server(server)
 }
 
-fn send_then_read(batch: [Exchange]) {
+// While memory is free, no caller waits for another to read.
+fn send_on_several_before_reading() {
+  server = start_with_a_motion(256)
+  batch = batch_of(16 << 20)
+  var terminals = List.filled_by(4, _ => Terminal())
+  for edit terminal in terminals { terminal.send_ahead(batch) }
+  for edit terminal in terminals {
+    for exchange in batch { expect_reply(exchange, terminal.read_reply()) }
+  }
+
+  stop_server(server)
+}
+
+fn send_then_read(batch: [Exchange]) -> Terminal {
   var terminal = Terminal()
   terminal.send_ahead(batch)
   for exchange in batch { expect_reply(exchange, terminal.read_reply()) }
+  terminal
 }
 
 fn never_read(batch: [Exchange]) {
