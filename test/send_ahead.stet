@@ -14,6 +14,7 @@ fn main() {
   go_on_once_others_leave()
   send_on_several_before_reading()
   fill_two_meetings_each()
+  keep_all_terminals_busy()
 }
 
 fn fill_two_meetings_each() {
@@ -63,9 +64,27 @@ fn send_on_several_before_reading() {
   stop_server(server)
 }
 
-fn send_then_read(batch: [Exchange]) -> Terminal {
+// README.md allows 64 terminals at 256M. Some make changes, some send ahead, and the rest leave the
+// longest reply waiting.
+fn keep_all_terminals_busy() {
+  server = start_with_a_motion(256)
+  names = List.filled_by(9_999, i => "n{i.zero_pad(31)}")
+  expect_replies(names.map(name => ("OPEN {name} ann,bob", "OK 1")))
+  batch = batch_of(16 << 20)
+  list: Exchange = ("LIST", "OK a,{names.join(",")}")
+  lists = List.filled(30, list)
+  _ = tasks.all(
+    () => tasks.map(names[..4], name => expect_replies(full_meeting(name)[1..])),
+    () => tasks.map_index(12, _ => send_then_read(batch)),
+    () => tasks.map_index(48, _ => send_then_read(lists, pause: 3s)),
+  )
+  stop_server(server)
+}
+
+fn send_then_read(batch: [Exchange], pause: Duration = 0s) -> Terminal {
   var terminal = Terminal()
   terminal.send_ahead(batch)
+  _ = tasks.sleep(pause)
   for exchange in batch { expect_reply(exchange, terminal.read_reply()) }
   terminal
 }
