@@ -1,8 +1,13 @@
 // Which terminals keep their places when the server is full.
 import tasks
-import ./harness { Limits, Terminal, connect_terminals, start_server, stop_server }
+import ./harness {
+  Exchange, Limits, Terminal, connect_terminals, expect_reply, start_server, stop_server,
+}
 
-fn main() { pause_in_a_first_request() }
+fn main() {
+  pause_anywhere()
+  pause_in_a_first_request()
+}
 
 fn pause_in_a_first_request() {
   server = start_server(Limits { open_files: 1_024 })
@@ -14,6 +19,55 @@ fn pause_in_a_first_request() {
   first.expect_replies([("ob", "OK 1")])
   for edit other in others { other.expect_replies([("LIST", "OK june")]) }
   stop_server(server)
+}
+
+// Whatever a terminal has sent, it outlasts floods of newcomers. Just the silent ones give way.
+fn pause_anywhere() {
+  server = start_server(Limits { open_files: 1_024 })
+  exchanges: List<Exchange> = [
+    ("LIST\r", "OK -"),
+    ("\r", "ERR MISSING"),
+    ("é", "ERR UNKNOWN_COMMAND"),
+    ("MOVE june 1 ann bob {"x".repeat(4_000)}", "ERR NO_MEETING"),
+    ("x".repeat(30_000), "ERR LINE_TOO_LONG"),
+  ]
+  var paused = List<Paused>()
+  for exchange in exchanges {
+    request = exchange.0.bytes
+    for cut in [1, 1 + Random.below(request.size), request.size] {
+      (start, rest) = (request[..cut], request[cut..])
+      paused.push(Paused { terminal: connect_and_send(start), rest, exchange })
+
+      var served = connect_and_send(concat(["LIST\n", start]))
+      expect_reply(("LIST", "OK -"), served.read_reply())
+      paused.push(Paused { terminal: served, rest, exchange })
+    }
+  }
+
+  var silent = List.filled_by(3, _ => Terminal()), newcomers = List<Terminal>()
+  for delay in [0s, 7s] {
+    _ = tasks.sleep(delay)
+    for _ in 0..200 {
+      newcomers.push(connect_and_send("L") catch _ { continue })
+    }
+  }
+
+  for edit terminal in silent {
+    _ = terminal.read_reply() catch :closed { continue }
+    panic("a silent terminal should give way")
+  }
+
+  if not connect_terminals(1).is_empty() { panic("a terminal that had sent something gave way") }
+  for edit terminal in paused { terminal.finish() }
+  stop_server(server)
+}
+
+// A terminal that has still to send the rest of its line.
+type Paused { terminal: Terminal, rest: List<u8>, exchange: Exchange }
+
+fn Paused.finish(edit self) {
+  @terminal.connection.send(concat([@rest, "\n"]))
+  expect_reply(@exchange, @terminal.read_reply())
 }
 
 fn connect_and_send(bytes: [u8]) -> Terminal {
