@@ -18,6 +18,7 @@
 13. Within the limits that README.md gives, on a sound disk, a caller that reads gets every reply.
 14. A backup made and restored as README.md says has every change that got OK before it, byte for
     byte.
+15. A terminal that has sent anything never loses its place to a newcomer.
 
 ## Other rules
 - Data from before CORRECT or TABLE existed still opens, in the latter case with nothing waiting.

@@ -33,6 +33,7 @@ pub const options: listener.Options = listener.Options {
 }
 
 pub fn handle_connection(edit connection: listener.Connection) {
+  wait_for_first_byte(edit connection)
   caller = Room.join()
   loop {
     // A buffer that has grown keeps its memory until no whole line is left in it.
@@ -53,6 +54,13 @@ pub fn handle_connection(edit connection: listener.Connection) {
 
     send_reply(edit connection, caller, "{reply}\n")
   }
+}
+
+// Only during this wait may a newcomer to a full server take the terminal's place.
+fn wait_for_first_byte(edit connection: listener.Connection) {
+  connection.mark_idle()
+  _ = connection.peek(1)
+  connection.evict_when_full = :never
 }
 
 // A caller that's stuck sending will never read, so while a reply waits, this reads its later
