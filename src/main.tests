@@ -85,6 +85,29 @@ test "a motion is tabled in one meeting, and resumed in the next after a restart
   })
 }
 
+test "a terminal's unfinished line waits while others act, and is gone after a restart" {
+  scenarios.run(main, () => {
+    expect send("a", "OPEN june ann\nOPEN july ann\n") == "OK 1\nOK 1\n"
+    expect send("b", "FLOOR july\nOPEN august ann,b") == "OK 1 IDLE -\n"
+    expect ask("a", "LIST") == "OK june,july"
+    expect ask("b", "ob,cy") == "OK 1"
+    expect send(
+      "a",
+      "MOVE august 1 ann bob Buy two busses today\nAMEND august 2 1 bob cy 2 2 a tram\n",
+    ) == "OK 2 1\nOK 3 2\n"
+    expect ask("a", "CORRECT august 3 1 ann 3 1 buses") == "ERR AMENDMENT_PENDING 2"
+    expect ask("b", "VOTE august 3 2 bob ann,cy -")
+      == `OK 4 FAILED 1 2 0 AT 2 STRIKE 2 "two busses" INSERT "a tram"`
+    expect send("b", "CORRECT august 4 1 ann 3 1 buses\nADJOURN august 5")
+      == "OK 5 Buy two buses today\n"
+
+    if each(true, false) { kill() } else { send_sigterm() }
+    start([])
+    expect ask("c", "CORRECT august 4 1 ann 3 1 buses") == "ERR STALE 5"
+    expect ask("c", "FLOOR august") == "OK 5 MAIN 1"
+  })
+}
+
 test "when several meetings resume one motion at once, just one gets it (P7)" {
   scenarios.run(main, () => {
     var model = model_with_a_tabled_motion()
