@@ -38,8 +38,8 @@ since a change that has been made gets EXISTS or another refusal, usually STALE.
 ### Memory
 The server's memory limit is STET_MEMORY, as in `STET_MEMORY=256M`, or else its container's.
 **Before it reads a reply, each caller may send a sixteenth of that limit, up to 16 MiB.** So 256M
-allows the full 16 MiB. That was measured with 27 such callers at once, at 64M, 128M and 256M. A
-caller that sends more may be stuck until it reads.
+allows the full 16 MiB. That was measured with 27 such callers at once at 64M and 128M, and with 64
+at 256M on 16 GB of minutes. A caller that sends more may be stuck until it reads.
 
 While half of the memory is in use, callers send ahead one at a time, and the others wait until that
 one has read its replies or left. So a script with several connections mustn't put off reading one
@@ -185,6 +185,9 @@ Of the protocol:
   (P7) and other changes, are tested in simulation. test/run.stet also tries a kill, 100 voters and
   100 meetings that want one motion on the built server. It has 10,000 meetings, of which one is full
   of the largest entries, one of tabled motions and one of corrections.
+- The rules on batches, memory, open files and backups are only tested, by the other scripts in
+  test/, and so is that a terminal that has sent anything keeps its place. test/backup.stet runs the
+  commands above as they're written. slow/open_files.stet stores 15 GB, and is run by hand.
 - `stet check` compares the stored types with those in saved/, so that older data can still be read.
   Starting on a data folder from before CORRECT or TABLE was only tried by hand.
 - Before each save, the server also checks that no item has left the stack twice, and that no entry
