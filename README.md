@@ -19,9 +19,9 @@ Then, from bash in another terminal:
 That prints `OK 1`, `OK 2 1`, `OK 3 2` and `ERR AMENDMENT_PENDING 2`. SIGTERM stops the server. Its
 store keeps 50 to 350 MB of the disk in reserve, besides the data.
 
-The first start on data from before CORRECT existed reads all the minutes once, to check their
-index, and refuses connections meanwhile (9 s for 4.7 GB). Once anything has been corrected, an
-older build won't start on that data.
+Data from before CORRECT or TABLE existed still opens, in the latter case with nothing waiting. The
+first start on it reads all the minutes once, to check their index, and refuses connections
+meanwhile (9 s for 4.7 GB). Once anything has been corrected, an older build won't start on that data.
 
 ### Sending a batch
 **If a caller closes with replies unread, its requests are carried out in order up to some point,
@@ -39,7 +39,7 @@ since a change that has been made gets EXISTS or another refusal, usually STALE.
 The server's memory limit is STET_MEMORY, as in `STET_MEMORY=256M`, or else its container's.
 **Before it reads a reply, each caller may send a sixteenth of that limit, up to 16 MiB.** So 256M
 allows the full 16 MiB. That was measured with 27 such callers at once at 64M and 128M, and with 64
-at 256M on 16 GB of minutes. A caller that sends more may be stuck until it reads.
+at 256M on 16 GB of minutes. A caller that sends more isn't closed, but may be stuck until it reads.
 
 While half of the memory is in use, callers send ahead one at a time, and the others wait until that
 one has read its replies or left. So a script with several connections mustn't put off reading one
