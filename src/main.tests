@@ -85,6 +85,64 @@ test "a motion is tabled in one meeting, and resumed in the next after a restart
   })
 }
 
+test "an amended motion is corrected, tabled and resumed, and lapses under its new ids" {
+  scenarios.run(main, () => {
+    for request in [
+      "OPEN june ann,bob,cy",
+      "ADJOURN june 1",
+      "OPEN july ann,cy,dee",
+      "OPEN august ann,bob,cy",
+      "MOVE august 1 ann bob Buy two busses today",
+      "AMEND august 2 1 bob cy 2 2 a tram",
+      "VOTE august 3 2 bob ann,cy -",
+      "CORRECT august 4 1 ann 3 1 buses",
+    ] {
+      expect ask("setup", request).starts_with("OK")
+    }
+
+    expect ask("a", "AMEND august 5 1 bob cy 4 2 trams") == "ERR RANGE"
+    expect ask("a", "AMEND august 5 1 bob cy 3 1 trams") == "OK 6 3"
+    expect ask("a", "AMEND august 6 3 cy ann 1 1 buses") == "ERR NO_CHANGE"
+    expect ask("a", "AMEND august 6 3 cy ann 1 0 electric") == "OK 7 4"
+    expect ask("a", "AMEND august 7 4 ann bob 1 1 new") == "ERR TOO_DEEP"
+
+    // The amendment's start moves, but not in the entry that proposed it.
+    trams = `AT 4 STRIKE 1 "buses" INSERT "trams"`
+    expect ask("a", "CORRECT august 7 1 ann 2 0 just") == "OK 8 Buy just two buses today"
+    expect ask("a", "SHOW august 3") == "OK 3 PENDING {trams}"
+    expect ask("a", "ENTRY august 6")
+      == `OK 6 PROPOSED 3 1 bob cy AT 3 STRIKE 1 "buses" INSERT "trams"`
+
+    expect ask("a", "WITHDRAW august 8 4 dee") == "ERR NOT_MEMBER"
+    expect ask("a", "WITHDRAW august 8 4 ann") == "ERR NOT_MOVER"
+    expect ask("a", "WITHDRAW august 8 4 cy") == "OK 9"
+    expect ask("a", "SHOW august 4") == `OK 4 WITHDRAWN AT 1 STRIKE 0 "" INSERT "electric"`
+
+    expect ask("a", "TABLE august 9 1 ann ann dee - -") == "ERR NOT_MEMBER"
+    expect ask("a", "TABLE august 9 1 ann ann ann - -") == "ERR DUPLICATE"
+    expect ask("a", "TABLE august 9 1 ann bob ann bob cy") == "OK 10 FAILED 1 1 1 -"
+    expect ask("a", "TABLE august 10 1 ann bob ann,bob - -") == "OK 11 CARRIED 2 0 0 1,3"
+    expect ask("a", "WAITING august") == "OK 1"
+
+    expect ask("b", "RESUME june 0 may 1 ann cy ann,cy - -") == "ERR NO_MEETING"
+    expect ask("b", "RESUME july 1 august 3 ann cy ann,cy - -") == "ERR NOT_TABLED"
+    expect ask("b", "RESUME july 1 august 1 ann cy ann,cy - -") == "ERR STILL_OPEN"
+    expect ask("b", "RESUME august 11 august 1 bob cy bob cy -") == "OK 12 FAILED 1 1 0 -"
+    expect ask("b", "SHOW august 3") == "OK 3 TABLED {trams}"
+
+    expect ask("a", "RESUME august 12 august 1 bob cy bob,cy - -") == "OK 13 CARRIED 2 0 0 5,6"
+    expect ask("a", "MOVE august 13 ann bob Sell the vans") == "ERR FLOOR_BUSY"
+    expect ask("a", "ADJOURN august 13") == "OK 14"
+
+    if each(true, false) { kill() } else { send_sigterm() }
+    start([])
+    expect send("c", "ENTRY august 14\r\nSHOW august 3\nSHOW august 6\nWAITING august\n")
+      == "OK 14 ADJOURNED 5,6\nOK 3 RESUMED august 6 {trams}\nOK 6 LAPSED {trams}\nOK -\n"
+    expect send("c", "\nlist\nFLOOR  august\nADJOURN august 14\n")
+      == "ERR MISSING\nERR UNKNOWN_COMMAND\nERR MALFORMED\nERR ADJOURNED\n"
+  })
+}
+
 test "a terminal's unfinished line waits while others act, and is gone after a restart" {
   scenarios.run(main, () => {
     expect send("a", "OPEN june ann\nOPEN july ann\n") == "OK 1\nOK 1\n"
