@@ -2,15 +2,19 @@
 import ./names { Name }
 import ./procedure { is_question, stack }
 import ./refusal { Refusal }
-import ./wording
+import ./wording { Edit }
 
 pub data Motion { id: Int, mover: Name, wording: List<Text> }
 
-// Its target is the item below it, and its wording is the words that it would insert.
+// An Edit of the item below it, with an id and a mover. The edit's fields are spelled out because
+// saved meetings hold them so.
 pub data Amendment { id: Int, mover: Name, start: Int, count: Size, wording: List<Text> }
 
-// An edit that a main motion's mover makes to it, with no vote (R18).
-pub data Correction { start: Int, count: Size, words: List<Text> }
+pub fn Amendment.new(id: Int, mover: Name, proposed: Edit) -> Amendment {
+  Amendment { id, mover, start: proposed.start, count: proposed.count, wording: proposed.words }
+}
+
+fn Amendment.as_edit(self) -> Edit { Edit { start: @start, count: @count, words: @wording } }
 
 pub type Floor =
   | idle
@@ -75,7 +79,7 @@ pub spec fn Floor.motion(self) -> Motion? {
   }
 }
 
-pub fn Floor.main_motion(self) -> Motion {
+pub fn Floor.main_motion(self) -> read Motion {
   match self {
     :idle | :adjourned => panic("no item is pending")
     :main(motion) | :primary(motion, _) | :secondary(motion, _, _) => motion
@@ -112,16 +116,7 @@ pub fn Floor.question(self, id: Int) -> Text? {
 
 pub fn Motion.question(self) -> Text { @wording.join(" ") }
 
-fn Amendment.question(self, target: [Text]) -> Text { edit_text(target, @start, @count, @wording) }
-
-pub fn Correction.text(self, motion: Motion) -> Text {
-  edit_text(motion.wording, @start, @count, @words)
-}
-
-fn edit_text(target: [Text], start: Int, count: Size, inserted: [Text]) -> Text {
-  struck = target[start - 1..start - 1 + count]
-  "AT {start} STRIKE {count} \"{struck.join(" ")}\" INSERT \"{inserted.join(" ")}\""
-}
+fn Amendment.question(self, target: [Text]) -> Text { @as_edit().text(target) }
 
 // ## Changing the floor
 
@@ -129,12 +124,12 @@ fn edit_text(target: [Text], start: Int, count: Size, inserted: [Text]) -> Text 
 pub fn Floor.pushed(self, amendment: Amendment) -> Floor {
   match self {
     :main(motion) => {
-      amendment.try_on_motion(motion)
+      _ = amendment.as_edit().try_on_motion(motion.wording)
       :primary(motion, amendment)
     }
     :primary(motion, primary) => {
-      amended = Amendment { ..primary, wording: amendment.try_on(primary.wording) }
-      amended.try_on_motion(motion)
+      words = amendment.as_edit().try_on(primary.wording)
+      _ = Edit { start: primary.start, count: primary.count, words }.try_on_motion(motion.wording)
       :secondary(motion, primary, amendment)
     }
     :idle | :secondary(..) | :adjourned => panic("nothing can be amended")
@@ -143,12 +138,9 @@ pub fn Floor.pushed(self, amendment: Amendment) -> Floor {
 
 // Returns the floor with its main motion corrected, if that passes the same trial. Each pending
 // amendment is pushed again, so it has to pass its own trial on the new wording too (R19).
-pub fn Floor.corrected(self, correction: Correction) -> Floor {
+pub fn Floor.corrected(self, correction: Edit) -> Floor {
   before = @main_motion()
-  words = try_edit(before.wording, correction.start, correction.count, correction.words)
-  if words.is_empty() { fail Refusal.empty }
-
-  var floor = Floor.main(Motion { ..before, wording: words })
+  var floor = Floor.main(Motion { ..before, wording: correction.try_on_motion(before.wording) })
   if self is :primary(_, primary) | :secondary(_, primary, _) {
     start = primary.start_after(correction) else fail Refusal.amendment_pending(@top_id())
     floor = floor.pushed(Amendment { ..primary, start })
@@ -160,7 +152,7 @@ pub fn Floor.corrected(self, correction: Correction) -> Floor {
 // Where the words that this names begin once its target is corrected, or none if the correction
 // overlaps them. An insertion names no words, and stays in front of the word that it was to
 // precede.
-fn Amendment.start_after(self, correction: Correction) -> Int? {
+fn Amendment.start_after(self, correction: Edit) -> Int? {
   if correction.start + correction.count <= @start {
     @start + correction.words.size - correction.count
   } else if correction.start >= @start + @count {
@@ -168,22 +160,6 @@ fn Amendment.start_after(self, correction: Correction) -> Int? {
   } else {
     none
   }
-}
-
-fn Amendment.try_on(self, target: [Text]) -> List<Text> {
-  try_edit(target, @start, @count, @wording)
-}
-
-// One step of the trial. Returns the wording that the target would have.
-fn try_edit(target: [Text], start: Int, count: Size, inserted: [Text]) -> List<Text> {
-  words = wording.splice(target, start, count, inserted)
-  if words == target { fail Refusal.no_change }
-  wording.check_length(words)
-  words
-}
-
-fn Amendment.try_on_motion(self, motion: Motion) {
-  if @try_on(motion.wording).is_empty() { fail Refusal.empty }
 }
 
 // Returns the floor without its top item, and with no wording changed.
@@ -223,7 +199,7 @@ pub fn Floor.renumbered(self, id: Int) -> Floor {
 }
 
 fn Amendment.applied_to(self, target: [Text]) -> List<Text> {
-  wording.splice(target, @start, @count, @wording) catch _ {
-    panic("a target can't change while an amendment to it is pending")
+  @as_edit().applied_to(target) catch _ {
+    panic("a pending amendment's range is always within its target")
   }
 }

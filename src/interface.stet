@@ -9,6 +9,7 @@ import ./protocol { Request }
 import ./refusal { Refusal }
 import ./state { Destination }
 import ./voting { Ballot, Result, RollCall }
+import ./wording { Edit }
 
 // ## Which lines are requests
 
@@ -106,14 +107,12 @@ spec fn is_change(fields: [[u8]], change: Change) -> Bool {
       and fields[3] == proposal.mover
       and fields[4] == proposal.seconder
       and fields[5..] == proposal.words
-    :amend(id, start, count, proposal) => fields.size >= 8
+    :amend(id, mover, seconder, amendment) => fields.size >= 8
       and fields[0] == "AMEND"
       and is_number(fields[3], id)
-      and fields[4] == proposal.mover
-      and fields[5] == proposal.seconder
-      and is_number(fields[6], start)
-      and is_number(fields[7], count)
-      and fields[8..] == proposal.words
+      and fields[4] == mover
+      and fields[5] == seconder
+      and is_edit(fields[6..], amendment)
     :vote(id, call) => fields.size == 7
       and fields[0] == "VOTE"
       and is_number(fields[3], id)
@@ -124,9 +123,7 @@ spec fn is_change(fields: [[u8]], change: Change) -> Bool {
       and fields[0] == "CORRECT"
       and is_number(fields[3], id)
       and fields[4] == member
-      and is_number(fields[5], correction.start)
-      and is_number(fields[6], correction.count)
-      and fields[7..] == correction.words
+      and is_edit(fields[5..], correction)
     :withdraw(id, member) => fields.size == 5
       and fields[0] == "WITHDRAW"
       and is_number(fields[3], id)
@@ -142,6 +139,13 @@ spec fn is_change(fields: [[u8]], change: Change) -> Bool {
       and is_ballot(fields[5..], ballot)
     :adjourn => fields.size == 3 and fields[0] == "ADJOURN"
   }
+}
+
+spec fn is_edit(fields: [[u8]], sent: Edit) -> Bool {
+  fields.size >= 2
+    and is_number(fields[0], sent.start)
+    and is_number(fields[1], sent.count)
+    and fields[2..] == sent.words
 }
 
 spec fn is_ballot(fields: [[u8]], ballot: Ballot) -> Bool {

@@ -1,6 +1,6 @@
 // One meeting, and the rules for changing it. Nothing here uses a port.
 import server/store
-import ./floor { Amendment, Correction, Floor, Motion, TabledFloor }
+import ./floor { Amendment, Floor, Motion, TabledFloor }
 import ./minutes { Entry, Undecided }
 import ./names { Name }
 import ./procedure {
@@ -8,24 +8,23 @@ import ./procedure {
 }
 import ./refusal { Refusal }
 import ./voting { Ballot, RollCall, is_quorum }
-import ./wording
+import ./wording { Edit }
 
 const max_roll_size = 100
 const max_entries = 2_000
 
 // Any change but OPEN.
 pub type Change =
-  | move(MainProposal)
-  | amend(id: Int, start: Int, count: Size, proposal: Proposal)
+  | move(Proposal)
+  | amend(id: Int, mover: Name, seconder: Name, amendment: Edit)
   | vote(id: Int, call: RollCall)
-  | correct(id: Int, member: Name, correction: Correction)
+  | correct(id: Int, member: Name, correction: Edit)
   | withdraw(id: Int, member: Name)
   | table(id: Int, ballot: Ballot)
   | resume(from: Name, id: Int, ballot: Ballot)
   | adjourn
 
-pub data Proposal { mover: Name, seconder: Name, words: List<Text> }
-pub type MainProposal = Proposal where it.words.size > 0
+pub data Proposal { mover: Name, seconder: Name, words: List<Text> } where words.size > 0
 
 // The meeting that RESUME names as `from`, and what's waiting there under the id that it names.
 pub data Origin { meeting: Meeting, is_same_meeting: Bool, waiting: TabledFloor? }
@@ -139,7 +138,7 @@ pub fn Meeting.step(edit self, seq: Int, change: Change, origin: Origin?) -> Ent
         == before.wording[..amendment.start - 1]
           + amendment.wording
           + before.wording[amendment.start - 1 + amendment.count..]
-    } else if change is :correct(_, _, Correction { start, count, words }) {
+    } else if change is :correct(_, _, Edit { start, count, words }) {
       after.wording == before.wording[..start - 1] + words + before.wording[start - 1 + count..]
     } else {
       after.wording == before.wording
@@ -161,7 +160,7 @@ pub fn Meeting.step(edit self, seq: Int, change: Change, origin: Origin?) -> Ent
   if seq != @latest { fail Refusal.stale(@latest) }
   Outcome { floor, entry } = match change {
     :move(proposal) => @move(proposal)
-    :amend(id, start, count, proposal) => @amend(id, start, count, proposal)
+    :amend(id, mover, seconder, amendment) => @amend(id, mover, seconder, amendment)
     :vote(id, call) => @vote(id, call)
     :correct(id, member, correction) => @correct(id, member, correction)
     :withdraw(id, member) => @withdraw(id, member)
@@ -183,9 +182,9 @@ pub fn Meeting.step(edit self, seq: Int, change: Change, origin: Origin?) -> Ent
 // What a change would do. Each function below works one out, or refuses, and edits nothing.
 data Outcome { floor: Floor, entry: Entry }
 
-fn Meeting.move(self, proposal: MainProposal) -> Outcome {
+fn Meeting.move(self, proposal: Proposal) -> Outcome {
   if @floor is not :idle { fail Refusal.floor_busy }
-  @check_proposal(proposal)
+  @check_proposal(proposal.mover, proposal.seconder, proposal.words)
 
   motion = Motion { id: @item_count + 1, mover: proposal.mover, wording: proposal.words }
   Outcome {
@@ -194,17 +193,15 @@ fn Meeting.move(self, proposal: MainProposal) -> Outcome {
   }
 }
 
-fn Meeting.amend(self, target: Int, start: Int, count: Size, proposal: Proposal) -> Outcome {
+fn Meeting.amend(self, target: Int, mover: Name, seconder: Name, amendment: Edit) -> Outcome {
   @check_exists(target)
   voting.check_top(@floor.pending_ids(), target)
   if @floor is :secondary(..) { fail Refusal.too_deep }
-  @check_proposal(proposal)
+  @check_proposal(mover, seconder, amendment.words)
 
   id = @item_count + 1
-  floor =
-    @floor.pushed(Amendment { id, mover: proposal.mover, start, count, wording: proposal.words })
-  entry = Entry.proposed(id, target, proposal.mover, proposal.seconder, pending_question(floor, id))
-  Outcome { floor, entry }
+  floor = @floor.pushed(Amendment(id, mover, amendment))
+  Outcome { floor, entry: :proposed(id, target, mover, seconder, pending_question(floor, id)) }
 }
 
 fn Meeting.vote(self, id: Int, call: RollCall) -> Outcome {
@@ -218,7 +215,7 @@ fn Meeting.vote(self, id: Int, call: RollCall) -> Outcome {
   }
 }
 
-fn Meeting.correct(self, id: Int, member: Name, correction: Correction) -> Outcome {
+fn Meeting.correct(self, id: Int, member: Name, correction: Edit) -> Outcome {
   @check_main(id)
   motion = @floor.main_motion()
   if not @roll.has(member) { fail Refusal.not_member }
@@ -226,7 +223,7 @@ fn Meeting.correct(self, id: Int, member: Name, correction: Correction) -> Outco
   wording.check_length(correction.words)
 
   floor = @floor.corrected(correction)
-  entry = Entry.corrected(id, member, correction.text(motion), pending_question(floor, id))
+  entry = Entry.corrected(id, member, correction.text(motion.wording), pending_question(floor, id))
   Outcome { floor, entry }
 }
 
@@ -292,8 +289,8 @@ fn pending_question(floor: Floor, id: Int) -> Text {
   floor.question(id) else panic("the item isn't pending")
 }
 
-fn Meeting.check_proposal(self, proposal: Proposal) {
-  if not @roll.has(proposal.mover) or not @roll.has(proposal.seconder) { fail Refusal.not_member }
-  if proposal.mover == proposal.seconder { fail Refusal.duplicate }
-  wording.check_length(proposal.words)
+fn Meeting.check_proposal(self, mover: Name, seconder: Name, words: [Text]) {
+  if not @roll.has(mover) or not @roll.has(seconder) { fail Refusal.not_member }
+  if mover == seconder { fail Refusal.duplicate }
+  wording.check_length(words)
 }

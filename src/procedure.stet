@@ -1,11 +1,12 @@
 // SPEC.md's rules, restated for the claims to use. They see the floor as a plain stack, and call
 // none of the server's code, so that a slip there can't change them too.
-import ./floor { Amendment, Correction, Floor, Motion }
+import ./floor { Amendment, Floor, Motion }
 import ./meeting { Change, Meeting, Origin, Proposal }
 import ./minutes { Entry, Undecided }
 import ./names { Name }
 import ./refusal { Refusal }
 import ./voting { Ballot, RollCall }
+import ./wording { Edit }
 
 // ## The stack (R3)
 
@@ -60,14 +61,14 @@ spec fn carried(items: [Item]) -> [Item] {
 // ## Correcting a motion (R18 and R19)
 
 // The main motion, with the correction above it as if it were an amendment.
-spec fn as_amendment(correction: Correction, items: [Item]) -> [Item] {
+spec fn as_amendment(correction: Edit, items: [Item]) -> [Item] {
   motion = items.first() else return []
-  Correction { start, count, words } = correction
+  Edit { start, count, words } = correction
   [motion, Item { id: 0, mover: motion.mover, start, count, words }]
 }
 
 // Only the main motion's words change, and the primary's start if the correction lies before it.
-spec fn corrected(items: [Item], correction: Correction) -> [Item] {
+spec fn corrected(items: [Item], correction: Edit) -> [Item] {
   motion_alone = carried(as_amendment(correction, items))
   primary = items.get(1) else return motion_alone
   shift = if lies_before(correction, primary) {
@@ -79,11 +80,11 @@ spec fn corrected(items: [Item], correction: Correction) -> [Item] {
   motion_alone + [Item { ..primary, start: primary.start + shift }] + items[2..]
 }
 
-spec fn lies_before(correction: Correction, primary: Item) -> Bool {
+spec fn lies_before(correction: Edit, primary: Item) -> Bool {
   correction.start + correction.count <= primary.start
 }
 
-spec fn lies_after(correction: Correction, primary: Item) -> Bool {
+spec fn lies_after(correction: Edit, primary: Item) -> Bool {
   correction.start >= primary.start + primary.count
 }
 
@@ -134,11 +135,11 @@ pub spec fn refusal_of(meeting: Meeting, seq: Int, change: Change, origin: Origi
 
   refusal = match change {
     :move(_) | :resume(..) if items.size > 0 => return :floor_busy
-    :move(proposal) => proposal_refusal(proposal, roll)
+    :move(Proposal { mover, seconder, words }) => proposal_refusal(mover, seconder, words, roll)
     :amend(..) if items.size == 3 => return :too_deep
-    :amend(_, start, count, proposal) => {
-      item = Item { id: 0, mover: proposal.mover, start, count, words: proposal.words }
-      proposal_refusal(proposal, roll) else trial_refusal(items + [item])
+    :amend(_, mover, seconder, Edit { start, count, words }) => {
+      item = Item { id: 0, mover, start, count, words }
+      proposal_refusal(mover, seconder, words, roll) else trial_refusal(items + [item])
     }
     :vote(_, call) => roll_call_refusal(call, roll)
     :correct(_, member, correction) =>
@@ -151,10 +152,10 @@ pub spec fn refusal_of(meeting: Meeting, seq: Int, change: Change, origin: Origi
   if refusal is none and meeting.latest + 1 >= 2_000 { :full } else { refusal }
 }
 
-spec fn proposal_refusal(proposal: Proposal, roll: [Name]) -> Refusal? {
-  if not (roll.has(proposal.mover) and roll.has(proposal.seconder)) { return :not_member }
-  if proposal.mover == proposal.seconder { return :duplicate }
-  if is_within_limit(proposal.words) { none } else { :too_long }
+spec fn proposal_refusal(mover: Name, seconder: Name, words: [Text], roll: [Name]) -> Refusal? {
+  if not (roll.has(mover) and roll.has(seconder)) { return :not_member }
+  if mover == seconder { return :duplicate }
+  if is_within_limit(words) { none } else { :too_long }
 }
 
 // R7. The new amendment is on top of `items`.
@@ -196,7 +197,7 @@ spec fn mover_refusal(member: Name, roll: [Name], item: Item?) -> Refusal? {
   if item?.mover == some(member) { none } else { :not_mover }
 }
 
-spec fn correction_refusal(correction: Correction, items: [Item]) -> Refusal? {
+spec fn correction_refusal(correction: Edit, items: [Item]) -> Refusal? {
   if not is_within_limit(correction.words) { return :too_long }
   if top_refusal(as_amendment(correction, items)) is some(refusal) { return refusal }
 
@@ -226,9 +227,9 @@ pub spec fn is_step(
   new_id = before.item_count + 1
   is_recorded = match change {
     :move(proposal) => records_move(new_id, proposal, now, entry)
-    :amend(id, start, count, proposal) => {
-      item = Item { id: new_id, mover: proposal.mover, start, count, words: proposal.words }
-      now == was + [item] and records_amendment(id, proposal, now, entry)
+    :amend(id, mover, seconder, Edit { start, count, words }) => {
+      item = Item { id: new_id, mover, start, count, words }
+      now == was + [item] and records_amendment(id, mover, seconder, now, entry)
     }
     :vote(id, call) => records_vote(was, id, call, now, entry)
     :correct(id, member, correction) => records_correction(was, id, member, correction, now, entry)
@@ -262,9 +263,9 @@ spec fn records_move(new_id: Int, proposal: Proposal, now: [Item], entry: Entry)
 }
 
 // R5. The entry names the new amendment, and the item below it as its target.
-spec fn records_amendment(id: Int, proposal: Proposal, now: [Item], entry: Entry) -> Bool {
-  entry is :proposed(new_id, target, mover, seconder, question)
-    and (target, mover, seconder) == (id, proposal.mover, proposal.seconder)
+spec fn records_amendment(id: Int, mover: Name, seconder: Name, now: [Item], entry: Entry) -> Bool {
+  entry is :proposed(new_id, target, recorded_mover, recorded_seconder, question)
+    and (target, recorded_mover, recorded_seconder) == (id, mover, seconder)
     and is_top(new_id, now)
     and is_top(target, popped(now))
     and is_question(question, now, now.size - 1)
@@ -288,7 +289,7 @@ spec fn records_correction(
   was: [Item],
   id: Int,
   member: Name,
-  correction: Correction,
+  correction: Edit,
   now: [Item],
   entry: Entry,
 ) -> Bool {

@@ -1,10 +1,10 @@
 // Parses a line into a request. These are failures 2 to 6 in SPEC.md.
-import ./floor { Correction }
 import ./interface { has_form, is_request, refusal_of_line }
 import ./meeting { Change, Proposal }
 import ./names { Name }
 import ./refusal { Refusal }
 import ./voting { Ballot, RollCall }
+import ./wording { Edit }
 
 pub type Request = command(Command) | query(Query)
 
@@ -41,9 +41,8 @@ pub fn parse(line: [u8]) -> Request {
     "AMEND" => {
       if arguments.size < 7 { fail Refusal.missing }
       id = parse_number(arguments[2])
-      (start, count) = (parse_number(arguments[5]), parse_number(arguments[6]))
-      proposal = parse_proposal(arguments[3], arguments[4], arguments[7..])
-      change_request(arguments, :amend(id, start, count, proposal))
+      (mover, seconder) = (parse_name(arguments[3]), parse_name(arguments[4]))
+      change_request(arguments, :amend(id, mover, seconder, parse_edit(arguments[5..])))
     }
     "VOTE" => {
       check_count(arguments, 6)
@@ -53,8 +52,7 @@ pub fn parse(line: [u8]) -> Request {
     "CORRECT" => {
       if arguments.size < 6 { fail Refusal.missing }
       (id, member) = (parse_number(arguments[2]), parse_name(arguments[3]))
-      correction = parse_correction(arguments[4], arguments[5], arguments[6..])
-      change_request(arguments, :correct(id, member, correction))
+      change_request(arguments, :correct(id, member, parse_edit(arguments[4..])))
     }
     "WITHDRAW" => {
       check_count(arguments, 4)
@@ -124,11 +122,11 @@ fn parse_proposal(mover: Str, seconder: Str, words: [Str]) -> Proposal {
   }
 }
 
-fn parse_correction(start: Str, count: Str, words: [Str]) -> Correction {
-  Correction {
-    start: parse_number(start),
-    count: parse_number(count),
-    words: words.map(word => copy word),
+fn parse_edit(fields: [Str]) -> Edit {
+  Edit {
+    start: parse_number(fields[0]),
+    count: parse_number(fields[1]),
+    words: fields[2..].map(word => copy word),
   }
 }
 

@@ -1,8 +1,37 @@
-// An item's wording, which is a list of words (R6).
+// An item's wording, which is a list of words, and the edits that are made to it (R6 and R7).
 import ./procedure { is_within_limit }
 import ./refusal { Refusal }
 
 const max_bytes = 4_000
+
+// What an amendment or a correction does to its target: it replaces `count` words, from word
+// `start` on, with `words`.
+pub data Edit { start: Int, count: Size, words: List<Text> }
+
+pub fn Edit.applied_to(self, target: [Text]) -> List<Text> {
+  splice(target, @start, @count, @words)
+}
+
+// One step of R7's trial. Returns the wording that the target would have.
+pub fn Edit.try_on(self, target: [Text]) -> List<Text> {
+  words = @applied_to(target)
+  if words == target { fail Refusal.no_change }
+  check_length(words)
+  words
+}
+
+// The same for a main motion's wording, which can't be left empty.
+pub fn Edit.try_on_motion(self, target: [Text]) -> List<Text> {
+  words = @try_on(target)
+  if words.is_empty() { fail Refusal.empty }
+  words
+}
+
+// The edit as the minutes give it (R8). Its range has to be within the target.
+pub fn Edit.text(self, target: [Text]) -> Text {
+  struck = target[@start - 1..@start - 1 + @count]
+  "AT {@start} STRIKE {@count} \"{struck.join(" ")}\" INSERT \"{@words.join(" ")}\""
+}
 
 // Replaces `count` words of `target`, from word `start` on. The first word is 1.
 pub fn splice(target: [Text], start: Int, count: Size, inserted: [Text]) -> List<Text> {
