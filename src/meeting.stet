@@ -184,7 +184,8 @@ data Outcome { floor: Floor, entry: Entry }
 
 fn Meeting.move(self, proposal: Proposal) -> Outcome {
   if @floor is not :idle { fail Refusal.floor_busy }
-  @check_proposal(proposal.mover, proposal.seconder, proposal.words)
+  voting.check_seconded(proposal.mover, proposal.seconder, @roll)
+  wording.check_length(proposal.words)
 
   motion = Motion { id: @item_count + 1, mover: proposal.mover, wording: proposal.words }
   Outcome {
@@ -197,7 +198,8 @@ fn Meeting.amend(self, target: Int, mover: Name, seconder: Name, amendment: Edit
   @check_exists(target)
   voting.check_top(@floor.pending_ids(), target)
   if @floor is :secondary(..) { fail Refusal.too_deep }
-  @check_proposal(mover, seconder, amendment.words)
+  voting.check_seconded(mover, seconder, @roll)
+  wording.check_length(amendment.words)
 
   id = @item_count + 1
   floor = @floor.pushed(Amendment(id, mover, amendment))
@@ -218,8 +220,7 @@ fn Meeting.vote(self, id: Int, call: RollCall) -> Outcome {
 fn Meeting.correct(self, id: Int, member: Name, correction: Edit) -> Outcome {
   @check_main(id)
   motion = @floor.main_motion()
-  if not @roll.has(member) { fail Refusal.not_member }
-  if member != motion.mover { fail Refusal.not_mover }
+  voting.check_mover(member, motion.mover, @roll)
   wording.check_length(correction.words)
 
   floor = @floor.corrected(correction)
@@ -230,8 +231,7 @@ fn Meeting.correct(self, id: Int, member: Name, correction: Edit) -> Outcome {
 fn Meeting.withdraw(self, id: Int, member: Name) -> Outcome {
   @check_exists(id)
   voting.check_top(@floor.pending_ids(), id)
-  if not @roll.has(member) { fail Refusal.not_member }
-  if member != @floor.top_mover() { fail Refusal.not_mover }
+  voting.check_mover(member, @floor.top_mover(), @roll)
 
   Outcome { floor: @floor.popped(), entry: :withdrawn(id, member, pending_question(@floor, id)) }
 }
@@ -287,10 +287,4 @@ fn Meeting.check_main(self, id: Int) {
 
 fn pending_question(floor: Floor, id: Int) -> Text {
   floor.question(id) else panic("the item isn't pending")
-}
-
-fn Meeting.check_proposal(self, mover: Name, seconder: Name, words: [Text]) {
-  if not @roll.has(mover) or not @roll.has(seconder) { fail Refusal.not_member }
-  if mover == seconder { fail Refusal.duplicate }
-  wording.check_length(words)
 }

@@ -1,4 +1,4 @@
-// Who may vote on what, and what a vote decides (R5, R9 and R10).
+// Who may move and vote on what, and what a vote decides (R4, R5, R9 and R10).
 import ./names { Name }
 import ./refusal { Refusal }
 
@@ -27,10 +27,21 @@ pub fn check_vote(pending: [Int], id: Int, roll: [Name], call: RollCall) {
 pub fn check_ballot(ballot: Ballot, roll: [Name]) {
   Ballot { mover, seconder, call } = ballot
   present = call.ayes + call.noes + call.abstainers
-  check_members([mover, seconder], roll)
   check_members(present, roll)
-  if mover == seconder { fail Refusal.duplicate }
+  check_seconded(mover, seconder, roll)
   check_quorum(present, roll)
+}
+
+// Whatever is moved has to be moved and seconded by two different members (R4).
+pub fn check_seconded(mover: Name, seconder: Name, roll: [Name]) {
+  if not roll.has(mover) or not roll.has(seconder) { fail Refusal.not_member }
+  if mover == seconder { fail Refusal.duplicate }
+}
+
+// Only an item's mover withdraws or corrects it, and only while on the roll (R11 and R18).
+pub fn check_mover(member: Name, mover: Name, roll: [Name]) {
+  if not roll.has(member) { fail Refusal.not_member }
+  if member != mover { fail Refusal.not_mover }
 }
 
 fn check_members(listed: [Name], roll: [Name]) {
