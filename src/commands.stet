@@ -1,7 +1,7 @@
 // Carries out the requests that change something, and words their replies.
 import ./interface { change_reply }
 import ./minutes { Entry, list_text }
-import ./procedure { is_step, refusal_of }
+import ./procedure { is_step }
 import ./protocol { Command }
 import ./state { State }
 import ./voting { Result, RollCall }
@@ -9,14 +9,10 @@ import ./voting { Result, RollCall }
 pub fn run(edit state: State, command: Command) -> Text {
   // A valid change gets its OK, and a refusal reaches the caller as it is.
   claim if command is :change(name, seq, change) {
-    match (old state).stored_meeting(name) {
-      none => fails :no_meeting
-      some(before) => if refusal_of(before, seq, change, (old state).stored_origin(name, change))
-          is some(refusal) {
-        fails refusal
-      } else {
-        succeeds
-      }
+    if (old state).refusal_of_change(name, seq, change) is some(refusal) {
+      fails refusal
+    } else {
+      succeeds
     }
   }
 

@@ -26,8 +26,14 @@ pub type Change =
 
 pub data Proposal { mover: Name, seconder: Name, words: List<Text> } where words.size > 0
 
-// The meeting that RESUME names as `from`, and what's waiting there under the id that it names.
-pub data Origin { meeting: Meeting, is_same_meeting: Bool, waiting: TabledFloor? }
+// What RESUME needs to know of the meeting that it names as `from`, which exists. No other change
+// looks at one, so those are given `Origin {}`, which holds nothing.
+pub data Origin {
+  is_same_meeting: Bool = false,
+  is_adjourned: Bool = false,
+  item_count: Int = 0,
+  waiting: TabledFloor? = none,  // What waits there under the id that RESUME names.
+}
 
 // All that the rules need to know of a meeting. The entries themselves are in state.stet.
 pub type Meeting {
@@ -54,8 +60,7 @@ pub fn Meeting.open(roll: [Name]) -> Meeting {
 }
 
 // Makes a change, and returns the entry that records it, whose number is the new `latest`.
-// Only RESUME has an `origin`, and it has none if `from` is unknown.
-pub fn Meeting.step(edit self, seq: Int, change: Change, origin: Origin?) -> Entry {
+pub fn Meeting.step(edit self, seq: Int, change: Change, origin: Origin) -> Entry {
   // **P3.** A refusal leaves the meeting as it was, and anything else takes the next entry number.
   claim if fails { identical(self, old self) }
   claim if succeeds {
@@ -147,7 +152,7 @@ pub fn Meeting.step(edit self, seq: Int, change: Change, origin: Origin?) -> Ent
 
   // No wording ever passes 4,000 bytes, even when an amendment is applied.
   claim if stays_within_limit(stack(old @floor))
-      and (if origin?.waiting is some(tabled) { stays_within_limit(stack(tabled)) }) {
+      and (if origin.waiting is some(tabled) { stays_within_limit(stack(tabled)) }) {
     stays_within_limit(stack(@floor))
   }
 
@@ -155,17 +160,16 @@ pub fn Meeting.step(edit self, seq: Int, change: Change, origin: Origin?) -> Ent
   claim if old @floor is :adjourned { fails }
   claim if old @floor is not :adjourned and seq == old @latest and change is :adjourn { succeeds }
 
-  if change is :resume(..) and origin is none { fail Refusal.no_meeting }
   if @floor is :adjourned { fail Refusal.adjourned }
   if seq != @latest { fail Refusal.stale(@latest) }
-  Outcome { floor, entry } = match change {
+  Outcome { floor, entry, new_item_count } = match change {
     :move(proposal) => @move(proposal)
     :amend(id, mover, seconder, amendment) => @amend(id, mover, seconder, amendment)
     :vote(id, call) => @vote(id, call)
     :correct(id, member, correction) => @correct(id, member, correction)
     :withdraw(id, member) => @withdraw(id, member)
     :table(id, ballot) => @table(id, ballot)
-    :resume(from, id, ballot) => @resume(from, id, ballot, origin else panic("`from` was found"))
+    :resume(from, id, ballot) => @resume(from, id, ballot, origin)
     :adjourn => @adjourn()
   }
 
@@ -174,13 +178,12 @@ pub fn Meeting.step(edit self, seq: Int, change: Change, origin: Origin?) -> Ent
 
   @floor = floor
   @latest += 1
-  if entry is :moved(..) | :proposed(..) { @item_count += 1 }
-  if entry is :resuming(_, _, _, new_ids, ..) { @item_count += new_ids.size }
+  @item_count += new_item_count
   entry
 }
 
 // What a change would do. Each function below works one out, or refuses, and edits nothing.
-data Outcome { floor: Floor, entry: Entry }
+data Outcome { floor: Floor, entry: Entry, new_item_count: Int = 0 }
 
 fn Meeting.move(self, proposal: Proposal) -> Outcome {
   if @floor is not :idle { fail Refusal.floor_busy }
@@ -191,6 +194,7 @@ fn Meeting.move(self, proposal: Proposal) -> Outcome {
   Outcome {
     floor: :main(motion),
     entry: :moved(motion.id, proposal.mover, proposal.seconder, motion.question()),
+    new_item_count: 1,
   }
 }
 
@@ -203,7 +207,8 @@ fn Meeting.amend(self, target: Int, mover: Name, seconder: Name, amendment: Edit
 
   id = @item_count + 1
   floor = @floor.pushed(Amendment(id, mover, amendment))
-  Outcome { floor, entry: :proposed(id, target, mover, seconder, pending_question(floor, id)) }
+  entry = Entry.proposed(id, target, mover, seconder, pending_question(floor, id))
+  Outcome { floor, entry, new_item_count: 1 }
 }
 
 fn Meeting.vote(self, id: Int, call: RollCall) -> Outcome {
@@ -251,12 +256,9 @@ fn Meeting.table(self, id: Int, ballot: Ballot) -> Outcome {
 }
 
 fn Meeting.resume(self, from: Name, id: Int, ballot: Ballot, origin: Origin) -> Outcome {
-  origin.meeting.check_exists(id)
+  check_id(id, origin.item_count)
   tabled = origin.waiting else fail Refusal.not_tabled
-  if not origin.is_same_meeting and origin.meeting.floor is not :adjourned {
-    fail Refusal.still_open
-  }
-
+  if not origin.is_same_meeting and not origin.is_adjourned { fail Refusal.still_open }
   if @floor is not :idle { fail Refusal.floor_busy }
   voting.check_ballot(ballot, @roll)
 
@@ -264,7 +266,12 @@ fn Meeting.resume(self, from: Name, id: Int, ballot: Ballot, origin: Origin) -> 
   question = pending_question(resumed, @item_count + 1)
   result = ballot.call.result()
   floor = if result is :carried { resumed } else { Floor.idle }
-  Outcome { floor, entry: :resuming(from, id, result, floor.pending_ids(), ballot, question) }
+  new_ids = floor.pending_ids()
+  Outcome {
+    floor,
+    new_item_count: new_ids.size,
+    entry: :resuming(from, id, result, new_ids, ballot, question),
+  }
 }
 
 fn Meeting.adjourn(self) -> Outcome {
@@ -275,8 +282,10 @@ fn Meeting.undecided(self) -> List<Undecided> {
   @floor.pending_ids().map(id => Undecided { id, question: pending_question(@floor, id) })
 }
 
-pub fn Meeting.check_exists(self, id: Int) {
-  if not 1 <= id <= @item_count { fail Refusal.no_item }
+pub fn Meeting.check_exists(self, id: Int) { check_id(id, @item_count) }
+
+fn check_id(id: Int, item_count: Int) {
+  if not 1 <= id <= item_count { fail Refusal.no_item }
 }
 
 fn Meeting.check_main(self, id: Int) {

@@ -110,9 +110,9 @@ spec fn quoted(words: [Text]) -> [u8] { `"` + words.join(" ") + `"` }
 
 // ## When a change is refused
 
-// The first of SPEC.md's failures 7 to 20 that applies, or none if the change has to be accepted.
-pub spec fn refusal_of(meeting: Meeting, seq: Int, change: Change, origin: Origin?) -> Refusal? {
-  if change is :resume(..) and origin is none { return :no_meeting }
+// The first of SPEC.md's failures 8 to 20 that applies, or none if the change has to be accepted.
+// Failure 7 is about which meetings exist, so it's in `State.refusal_of_change`.
+pub spec fn refusal_of(meeting: Meeting, seq: Int, change: Change, origin: Origin) -> Refusal? {
   if meeting.floor is :adjourned { return :adjourned }
   if seq != meeting.latest { return :stale(meeting.latest) }
 
@@ -127,10 +127,10 @@ pub spec fn refusal_of(meeting: Meeting, seq: Int, change: Change, origin: Origi
     }
   }
 
-  if change is :resume(_, id, _) and origin is some(from) {
-    if id < 1 or id > from.meeting.item_count { return :no_item }
-    if from.waiting is none { return :not_tabled }
-    if not (from.is_same_meeting or from.meeting.floor is :adjourned) { return :still_open }
+  if change is :resume(_, id, _) {
+    if id < 1 or id > origin.item_count { return :no_item }
+    if origin.waiting is none { return :not_tabled }
+    if not (origin.is_same_meeting or origin.is_adjourned) { return :still_open }
   }
 
   refusal = match change {
@@ -219,7 +219,7 @@ pub spec fn is_within_limit(words: [Text]) -> Bool { words.join(" ").size <= 4_0
 pub spec fn is_step(
   before: Meeting,
   change: Change,
-  origin: Origin?,
+  origin: Origin,
   after: Meeting,
   entry: Entry,
 ) -> Bool {
@@ -235,7 +235,7 @@ pub spec fn is_step(
     :correct(id, member, correction) => records_correction(was, id, member, correction, now, entry)
     :withdraw(id, member) => records_withdrawal(was, id, member, now, entry)
     :table(id, ballot) => records_tabling(was, id, ballot, now, entry)
-    :resume(from, id, ballot) => origin?.waiting is some(tabled)
+    :resume(from, id, ballot) => origin.waiting is some(tabled)
       and was.size == 0
       and records_resumption(new_id, from, id, ballot, stack(tabled), now, entry)
     :adjourn => records_adjournment(was, entry)

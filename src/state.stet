@@ -126,14 +126,11 @@ pub fn State.step(edit self, name: Name, seq: Int, change: Change) -> Entry {
       and identical(@names, old @names)
   }
 
-  // It's refused just when SPEC.md says, going by the stored meeting.
-  claim match (old @meetings).row(name) {
-    none => fails :no_meeting
-    some(before) => if refusal_of(before, seq, change, origin) is some(refusal) {
-      fails refusal
-    } else {
-      succeeds
-    }
+  // It's refused just when SPEC.md says, going by the stored meetings.
+  claim if (old self).refusal_of_change(name, seq, change) is some(refusal) {
+    fails refusal
+  } else {
+    succeeds
   }
 
   // The meeting that's stored and the entry are the ones that SPEC.md's rules give.
@@ -179,11 +176,16 @@ pub fn State.step(edit self, name: Name, seq: Int, change: Change) -> Entry {
   entry
 }
 
-// Looks up what a RESUME in the meeting `name` asks for.
-fn State.origin(self, name: Name, change: Change) -> Origin? {
-  :resume(from, id, _) = change else return none
-  meeting = try @meetings.get(from)
-  Origin { meeting, is_same_meeting: from == name, waiting: @waiting.get((from, id)) }
+// Looks up what a RESUME in the meeting `name` asks for, and refuses it if `from` is unknown.
+fn State.origin(self, name: Name, change: Change) -> Origin {
+  :resume(from, id, _) = change else return Origin {}
+  meeting = @meeting(from)
+  Origin {
+    is_same_meeting: from == name,
+    is_adjourned: meeting.floor is :adjourned,
+    item_count: meeting.item_count,
+    waiting: @waiting.get((from, id)),
+  }
 }
 
 pub fn State.meeting(self, name: Name) -> Meeting {
@@ -231,11 +233,16 @@ pub spec fn State.stored_entry(self, name: Name, number: Int) -> Entry? {
   @minutes.row((name, number))
 }
 
-pub spec fn State.stored_origin(self, name: Name, change: Change) -> Origin? {
+pub spec fn State.stored_origin(self, name: Name, change: Change) -> Origin {
   if change is :resume(from, id, _) and @meetings.row(from) is some(meeting) {
-    Origin { meeting, is_same_meeting: from == name, waiting: @waiting.row((from, id)) }
+    Origin {
+      is_same_meeting: from == name,
+      is_adjourned: meeting.floor is :adjourned,
+      item_count: meeting.item_count,
+      waiting: @waiting.row((from, id)),
+    }
   } else {
-    none
+    Origin {}
   }
 }
 
@@ -257,6 +264,13 @@ pub spec fn State.refusal_of_open(self, name: Name, roll: [Name]) -> Refusal? {
   if @meetings.row(name) is not none { return :exists }
   if not roll.all_distinct(member => member) { return :duplicate }
   if roll.size > 100 or @names.count_in(:all) >= 10_000 { :full } else { none }
+}
+
+// The same for any other change.
+pub spec fn State.refusal_of_change(self, name: Name, seq: Int, change: Change) -> Refusal? {
+  meeting = @meetings.row(name) else return :no_meeting
+  if change is :resume(from, ..) and @meetings.row(from) is none { return :no_meeting }
+  refusal_of(meeting, seq, change, @stored_origin(name, change))
 }
 
 // Whether every meeting and entry is as it was, but for this meeting and its latest entry.
