@@ -72,13 +72,6 @@ pub fn Floor.pending_ids(self) -> List<Int> {
   }
 }
 
-pub spec fn Floor.motion(self) -> Motion? {
-  match self {
-    :idle | :adjourned => none
-    :main(motion) | :primary(motion, _) | :secondary(motion, _, _) => motion
-  }
-}
-
 pub fn Floor.main_motion(self) -> read Motion {
   match self {
     :idle | :adjourned => panic("no item is pending")

@@ -61,6 +61,11 @@ pub fn Meeting.open(roll: [Name]) -> Meeting {
 
 // Makes a change, and returns the entry that records it, whose number is the new `latest`.
 pub fn Meeting.step(edit self, seq: Int, change: Change, origin: Origin) -> Entry {
+  spec was = stack(old @floor)
+
+  // ## The whole rule
+  // These leave no choice in what a change does. procedure.stet spells them out.
+
   // **P3.** A refusal leaves the meeting as it was, and anything else takes the next entry number.
   claim if fails { identical(self, old self) }
   claim if succeeds {
@@ -74,23 +79,22 @@ pub fn Meeting.step(edit self, seq: Int, change: Change, origin: Origin) -> Entr
     succeeds
   }
 
-  claim never panics
-
   // Each change does to the stack just what SPEC.md says, and its entry is a true record of that.
   claim if succeeds { is_step(old self, change, origin, self, result) }
 
-  // When an amendment carries, its target changes by just what the minutes say was voted.
+  claim never panics
+
+  // ## Harms
+  // Each of these restates one thing that must never happen, in other words than the whole rule's,
+  // so that a slip in procedure.stet shows. They overlap it on purpose, and are in SPEC.md's order.
+
+  // R4. A new motion or amendment was moved and seconded by two members.
   claim if succeeds
-      and result is :voted(_, :carried, _, question)
-      and stack(@floor).last() is some(target) {
-    is_edit_as_asked(question, stack(old @floor)[stack(@floor).size - 1].words, target.words)
-  } by {
-    if succeeds and result is :voted(_, _, _, question) {
-      procedure.question_tells_the_edit(question, stack(old @floor))
-    }
+      and result is :moved(_, mover, seconder, _) | :proposed(_, _, mover, seconder, _) {
+    mover != seconder and @roll.has(mover) and @roll.has(seconder)
   }
 
-  // Nobody votes on a motion, or on an amendment, while an amendment to it is pending.
+  // R5. Nobody votes on a motion, or on an amendment, while an amendment to it is pending.
   claim if succeeds and change is :vote(id, _) {
     match old @floor {
       :primary(motion, _) => id != motion.id
@@ -99,66 +103,63 @@ pub fn Meeting.step(edit self, seq: Int, change: Change, origin: Origin) -> Entr
     }
   }
 
-  // No vote counts without a quorum of this meeting's roll, or with a stranger or a repeat in it.
+  // R7. No wording ever passes 4,000 bytes, even when an amendment is applied.
+  claim if stays_within_limit(was)
+      and (if origin.waiting is some(tabled) { stays_within_limit(stack(tabled)) }) {
+    stays_within_limit(stack(@floor))
+  }
+
+  // R9. No vote counts without a quorum of this meeting's roll, or with a stranger or a repeat.
   claim if succeeds and result is :voted(_, _, call, _) { is_quorum(call, @roll) }
 
-  // **P9.** The same goes for a vote to table or resume. Without a majority, it moves nothing.
+  // R10. When an amendment carries, its target changes by just what the minutes say was voted.
+  claim if succeeds
+      and result is :voted(_, :carried, _, question)
+      and stack(@floor).last() is some(target) {
+    is_edit_as_asked(question, was[stack(@floor).size - 1].words, target.words)
+  } by {
+    if succeeds and result is :voted(_, _, _, question) {
+      procedure.question_tells_the_edit(question, was)
+    }
+  }
+
+  // R10. A motion's words change only when a primary amendment carries, or it's corrected.
+  claim if succeeds and was.first() is some(before) and stack(@floor).first() is some(after) {
+    after.words == before.words
+      or (result is :voted(_, :carried, ..) and was.size == 2)
+      or change is :correct(..)
+  }
+
+  // R11. Only its mover withdraws an item.
+  claim if succeeds and result is :withdrawn(id, member, _) {
+    any item in was { item.id == id and item.mover == member }
+  }
+
+  // R12. An open meeting can always be adjourned, and an adjourned one never changes.
+  claim if old @floor is not :adjourned and seq == old @latest and change is :adjourn { succeeds }
+  claim if old @floor is :adjourned { fails }
+
+  // R14 and **P9.** A vote to table or resume has a quorum, and moves nothing without a majority.
   claim if succeeds and result is :tabling(_, _, _, ballot, _) | :resuming(_, _, _, _, ballot, _) {
     is_quorum(ballot.call, @roll)
       and (ballot.call.ayes.size > ballot.call.noes.size or @floor == old @floor)
   }
 
-  // Only its mover withdraws an item (R11).
-  claim if succeeds and result is :withdrawn(id, member, _) {
-    any item in stack(old @floor) { item.id == id and item.mover == member }
-  }
-
-  // **P10.** Only a motion's mover corrects it.
+  // R18 and **P10.** Only a motion's mover corrects it.
   claim if succeeds and result is :corrected(id, member, ..) {
-    stack(old @floor).first() is some(motion) and motion.id == id and motion.mover == member
+    was.first() is some(motion) and motion.id == id and motion.mover == member
   }
 
-  // **P11.** A correction changes the motion by just what the minutes say.
+  // R18 and **P11.** A correction changes the motion by just what the minutes say.
   claim if succeeds and change is :correct(..) {
     result is :corrected(_, _, edit_text, _)
-      and is_edit_as_asked(edit_text, stack(old @floor)[0].words, stack(@floor)[0].words)
+      and is_edit_as_asked(edit_text, was[0].words, stack(@floor)[0].words)
   }
 
-  // After a correction, each pending amendment still strikes and inserts the same words.
-  claim if succeeds and change is :correct(..) {
-    keeps_amendments(stack(old @floor), stack(@floor))
-  }
+  // R19. After a correction, each pending amendment still strikes and inserts the same words.
+  claim if succeeds and change is :correct(..) { keeps_amendments(was, stack(@floor)) }
 
-  // A new motion or amendment was moved and seconded by two of its members (R4).
-  claim if succeeds
-      and result is :moved(_, mover, seconder, _) | :proposed(_, _, mover, seconder, _) {
-    mover != seconder and @roll.has(mover) and @roll.has(seconder)
-  }
-
-  // A pending motion's words change only when a primary amendment carries or the motion is
-  // corrected, and just as that said.
-  claim if succeeds and (old @floor).motion() is some(before) and @floor.motion() is some(after) {
-    if result is :voted(_, :carried, ..) and old @floor is :primary(_, amendment) {
-      after.wording
-        == before.wording[..amendment.start - 1]
-          + amendment.wording
-          + before.wording[amendment.start - 1 + amendment.count..]
-    } else if change is :correct(_, _, Edit { start, count, words }) {
-      after.wording == before.wording[..start - 1] + words + before.wording[start - 1 + count..]
-    } else {
-      after.wording == before.wording
-    }
-  }
-
-  // No wording ever passes 4,000 bytes, even when an amendment is applied.
-  claim if stays_within_limit(stack(old @floor))
-      and (if origin.waiting is some(tabled) { stays_within_limit(stack(tabled)) }) {
-    stays_within_limit(stack(@floor))
-  }
-
-  // An open meeting can always be adjourned, and an adjourned one never changes.
-  claim if old @floor is :adjourned { fails }
-  claim if old @floor is not :adjourned and seq == old @latest and change is :adjourn { succeeds }
+  // ## The code
 
   if @floor is :adjourned { fail Refusal.adjourned }
   if seq != @latest { fail Refusal.stale(@latest) }
