@@ -59,8 +59,12 @@ pub fn Meeting.open(roll: [Name]) -> Meeting {
   Meeting { roll: copy roll }
 }
 
-// Makes a change, and returns the entry that records it, whose number is the new `latest`.
-pub fn Meeting.step(edit self, seq: Int, change: Change, origin: Origin) -> Entry {
+// The entry that records a change, whose number is the new `latest`, and the floor that the change
+// replaced, which is what waits after a TABLE.
+pub data Accepted { entry: Entry, old_floor: Floor }
+
+// Makes a change, or refuses it.
+pub fn Meeting.step(edit self, seq: Int, change: Change, origin: Origin) -> Accepted {
   spec was = stack(old @floor)
 
   // ## The whole rule
@@ -80,7 +84,8 @@ pub fn Meeting.step(edit self, seq: Int, change: Change, origin: Origin) -> Entr
   }
 
   // Each change does to the stack just what SPEC.md says, and its entry is a true record of that.
-  claim if succeeds { is_step(old self, change, origin, self, result) }
+  claim if succeeds { is_step(old self, change, origin, self, result.entry) }
+  claim if succeeds { result.old_floor == old @floor }
 
   claim never panics
 
@@ -90,7 +95,7 @@ pub fn Meeting.step(edit self, seq: Int, change: Change, origin: Origin) -> Entr
 
   // R4. A new motion or amendment was moved and seconded by two members.
   claim if succeeds
-      and result is :moved(_, mover, seconder, _) | :proposed(_, _, mover, seconder, _) {
+      and result.entry is :moved(_, mover, seconder, _) | :proposed(_, _, mover, seconder, _) {
     mover != seconder and @roll.has(mover) and @roll.has(seconder)
   }
 
@@ -110,15 +115,15 @@ pub fn Meeting.step(edit self, seq: Int, change: Change, origin: Origin) -> Entr
   }
 
   // R9. No vote counts without a quorum of this meeting's roll, or with a stranger or a repeat.
-  claim if succeeds and result is :voted(_, _, call, _) { is_quorum(call, @roll) }
+  claim if succeeds and result.entry is :voted(_, _, call, _) { is_quorum(call, @roll) }
 
   // R10. When an amendment carries, its target changes by just what the minutes say was voted.
   claim if succeeds
-      and result is :voted(_, :carried, _, question)
+      and result.entry is :voted(_, :carried, _, question)
       and stack(@floor).last() is some(target) {
     is_edit_as_asked(question, was[stack(@floor).size - 1].words, target.words)
   } by {
-    if succeeds and result is :voted(_, _, _, question) {
+    if succeeds and result.entry is :voted(_, _, _, question) {
       procedure.question_tells_the_edit(question, was)
     }
   }
@@ -126,12 +131,12 @@ pub fn Meeting.step(edit self, seq: Int, change: Change, origin: Origin) -> Entr
   // R10. A motion's words change only when a primary amendment carries, or it's corrected.
   claim if succeeds and was.first() is some(before) and stack(@floor).first() is some(after) {
     after.words == before.words
-      or (result is :voted(_, :carried, ..) and was.size == 2)
+      or (result.entry is :voted(_, :carried, ..) and was.size == 2)
       or change is :correct(..)
   }
 
   // R11. Only its mover withdraws an item.
-  claim if succeeds and result is :withdrawn(id, member, _) {
+  claim if succeeds and result.entry is :withdrawn(id, member, _) {
     any item in was { item.id == id and item.mover == member }
   }
 
@@ -140,19 +145,20 @@ pub fn Meeting.step(edit self, seq: Int, change: Change, origin: Origin) -> Entr
   claim if old @floor is :adjourned { fails }
 
   // R14 and **P9.** A vote to table or resume has a quorum, and moves nothing without a majority.
-  claim if succeeds and result is :tabling(_, _, _, ballot, _) | :resuming(_, _, _, _, ballot, _) {
+  claim if succeeds
+      and result.entry is :tabling(_, _, _, ballot, _) | :resuming(_, _, _, _, ballot, _) {
     is_quorum(ballot.call, @roll)
       and (ballot.call.ayes.size > ballot.call.noes.size or @floor == old @floor)
   }
 
   // R18 and **P10.** Only a motion's mover corrects it.
-  claim if succeeds and result is :corrected(id, member, ..) {
+  claim if succeeds and result.entry is :corrected(id, member, ..) {
     was.first() is some(motion) and motion.id == id and motion.mover == member
   }
 
   // R18 and **P11.** A correction changes the motion by just what the minutes say.
   claim if succeeds and change is :correct(..) {
-    result is :corrected(_, _, edit_text, _)
+    result.entry is :corrected(_, _, edit_text, _)
       and is_edit_as_asked(edit_text, was[0].words, stack(@floor)[0].words)
   }
 
@@ -177,10 +183,9 @@ pub fn Meeting.step(edit self, seq: Int, change: Change, origin: Origin) -> Entr
   // The last entry is kept for ADJOURN.
   if @latest + 1 >= max_entries and change is not :adjourn { fail Refusal.full }
 
-  @floor = floor
   @latest += 1
   @item_count += new_item_count
-  entry
+  Accepted { entry, old_floor: replace(edit @floor, floor) }
 }
 
 // What a change would do. Each function below works one out, or refuses, and edits nothing.

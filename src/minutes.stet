@@ -28,7 +28,8 @@ pub data Undecided { id: Int, question: Text }
 // How an item left the stack, and its question as it stood then (R8).
 pub data Ending { id: Int, status: Text, question: Text }
 
-// Returns the items that this entry took off the stack.
+// Returns the items that this entry took off the stack. The index of the minutes is built from
+// this, so after a change here the next start may read them all.
 pub fn Entry.endings(self) -> List<Ending> {
   match self {
     :opened(_) | :moved(..) | :proposed(..) | :resuming(..) | :corrected(..) => []
@@ -39,6 +40,11 @@ pub fn Entry.endings(self) -> List<Ending> {
     :tabling(_, _, tabled, ..) =>
       tabled.map(item => Ending { id: item.id, status: "TABLED", question: item.question })
   }
+}
+
+// How a tabled item is shown once it has been resumed (R17). No entry of its own meeting says so.
+pub fn Ending.resumed_as(self, meeting: Name, new_id: Int) -> Ending {
+  Ending { ..self, status: "RESUMED {meeting} {new_id}" }
 }
 
 pub fn Entry.text(self) -> Text {

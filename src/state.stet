@@ -2,7 +2,7 @@
 import server/saved_state
 import server/store
 import ./floor { Floor, TabledFloor }
-import ./meeting { Change, Meeting, Origin }
+import ./meeting { Accepted, Change, Meeting, Origin }
 import ./minutes { Ending, Entry }
 import ./names { Name }
 import ./procedure { Item, is_step, refusal_of, stack, stays_within_limit }
@@ -161,11 +161,8 @@ pub fn State.step(edit self, name: Name, seq: Int, change: Change) -> Entry {
   }
 
   var meeting = @meeting(name)
-  entry = meeting.step(seq, change, @origin(name, change))
-  if entry is :tabling(id, :carried, ..) {
-    @waiting.insert((name, id), @meeting(name).floor)  // The stored row is still as it was.
-  }
-
+  Accepted { entry, old_floor } = take meeting.step(seq, change, @origin(name, change))
+  if entry is :tabling(id, :carried, ..) { @waiting.insert((name, id), old_floor) }
   if entry is :resuming(from, id, :carried, new_ids, ..) {
     @waiting.remove((from, id))
     @resumed.insert((from, id), Destination { meeting: name, id: new_ids[0] })
@@ -219,7 +216,7 @@ pub fn State.ending(self, name: Name, id: Int) -> Ending {
   place =
     endings.find_where(ending => ending.id == id) else panic("the index names the wrong entry")
   if entry is :tabling(motion_id, ..) and @resumed.get((name, motion_id)) is some(to) {
-    return Ending { ..endings[place], status: "RESUMED {to.meeting} {to.id + place}" }
+    return endings[place].resumed_as(to.meeting, to.id + place)
   }
 
   endings[place]
