@@ -194,7 +194,7 @@ Of the protocol:
   was changed or removed.
 
 ## Where things are
-In src/, talk.stet handles a connection, and room.stet says when it may read ahead. protocol.stet
+In src/, talk.stet handles a connection, and send_ahead.stet sends its replies. protocol.stet
 parses a line, and commands.stet and queries.stet word the replies. state.stet has the stored
 tables. The rules are in meeting.stet, floor.stet, voting.stet and wording.stet, which use no
 network or disk. procedure.stet and interface.stet are only for claims, and must never call the code

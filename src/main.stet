@@ -5,7 +5,7 @@ import tasks
 import server/listener
 import server/saved_state
 import server/saved_state_disk
-import ./room { Room, Turns }
+import ./send_ahead { Turn, TurnState }
 import ./state { database }
 import ./talk
 
@@ -13,7 +13,7 @@ fn main() {
   system.private_file_modes()
   port = settings.port("PORT") else fail settings.invalid("PORT", "isn't set")
   folder = settings.path("DATA") else fail settings.invalid("DATA", "isn't set")
-  with saved_state.Store = saved_state_disk.open_in(database, folder), Room = Turns.new() {
+  with saved_state.Store = saved_state_disk.open_in(database, folder), Turn = TurnState.new() {
     database.upkeep().run(() => {
       has_listened = listener.serve(
         "127.0.0.1",

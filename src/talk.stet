@@ -10,22 +10,30 @@ import ./commands
 import ./protocol { Command }
 import ./queries
 import ./refusal { Refusal }
-import ./room { Caller, Room, max_ahead }
+import ./send_ahead { Caller, max_ahead }
 import ./state { database }
 
 const max_line_size = 8_192  // This counts the line's ending.
 
-// How soon the server looks again for memory to read ahead.
-const retry_delay = 100ms
-
-// A terminal may pause for as long as it likes. Callers are on this machine, so the system closes
-// the connection of one that has gone.
 pub const options: listener.Options = listener.Options {
+  // A terminal may pause for as long as it likes. Callers are on this machine, so the system closes
+  // the connection of one that has gone.
   idle_timeout: forever,
   read_timeout: forever,
   write_timeout: forever,
+
+  // SPEC.md sets no time. This is ample for a change that has begun to be saved and answered, and
+  // keeps a terminal that never reads from holding up a shutdown.
   shutdown_timeout: 4s,
-  limits: tasks.Limits { cpu: :per_slice(10s), memory: 4 * max_ahead },
+
+  limits: tasks.Limits {
+    // This is the listener's usual limit. Requests take milliseconds, so it only stops a bug from
+    // holding the core that all the terminals share.
+    cpu: :per_slice(10s),
+
+    // A buffer can take three times its size while it grows. The rest is for the request in hand.
+    memory: 4 * max_ahead,
+  },
 
   // A terminal opens no files, but the store keeps all of its own open and can't take any back as
   // the minutes grow. This leaves it seven eighths of the limit, as README.md's rule assumes.
@@ -34,11 +42,8 @@ pub const options: listener.Options = listener.Options {
 
 pub fn handle_connection(edit connection: listener.Connection) {
   wait_for_first_byte(edit connection)
-  caller = Room.join()
+  caller = Caller()
   loop {
-    // A buffer that has grown keeps its memory until no whole line is left in it.
-    if not connection.buffered().has('\n') { Room.end_turn(caller.id) }
-
     connection.mark_idle()  // A shutdown doesn't wait for a connection that is between requests.
     line = read_request(edit connection)
     reply = respond(line) catch e {
@@ -52,7 +57,7 @@ pub fn handle_connection(edit connection: listener.Connection) {
       }
     }
 
-    send_reply(edit connection, caller, "{reply}\n")
+    caller.send_reply(edit connection, "{reply}\n")
   }
 }
 
@@ -61,36 +66,6 @@ fn wait_for_first_byte(edit connection: listener.Connection) {
   connection.mark_idle()
   _ = connection.peek(1)
   connection.evict_when_full = :never
-}
-
-// A caller that's stuck sending will never read, so while a reply waits, this reads its later
-// requests into the connection's buffer. `send_while_reading` alone won't do, since it stops
-// reading when memory is short and doesn't start again.
-fn send_reply(edit connection: listener.Connection, caller: Caller, reply: [u8]) {
-  socket = connection.socket
-  var sent = 0
-  while connection.buffered_size() < max_ahead {
-    :sent(count) = net.Net.write_some(socket, reply[sent..]) else fail listener.EndReason.aborted
-    sent += count
-    if sent == reply.size { return }
-
-    if net.read_would_block(socket) {
-      wait_for_caller([socket], socket, forever)
-    } else if caller.find_room(connection.buffered_size()) {
-      connection.fill_buffer() catch :closed { break }
-    } else {
-      wait_for_caller([], socket, retry_delay)
-    }
-  }
-
-  // The caller has sent all that it will or may.
-  connection.send(reply[sent..])
-  connection.flush()
-}
-
-fn wait_for_caller(to_read: [net.ConnId], to_write: net.ConnId, timeout: Duration) {
-  _ = tasks.limit_waits(timeout, () => net.Net.wait_for_any(to_read, [to_write]))
-  if tasks.is_canceled() { fail listener.EndReason.aborted }
 }
 
 // The protocol has no message for the end of a connection.
