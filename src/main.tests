@@ -17,6 +17,13 @@ fn send(connection: Str, bytes: [u8]) -> Text {
 // Sends one request, and returns its reply without the LF. That's empty if there was no reply.
 fn ask(connection: Str, request: Str) -> Text { send(connection, "{request}\n").trim_suffix("\n") }
 
+// Sends each request to the server and to the model, and expects the same reply from each.
+fn send_to_both(connection: Str, edit model: Model, requests: [Str]) {
+  for request in requests {
+    expect (request, ask(connection, request)) == (request, model.reply(request))
+  }
+}
+
 test "a meeting is shared by all connections, and survives a power failure" {
   scenarios.run(main, () => {
     expect ask("a", "OPEN june ann,bob") == "OK 1"
@@ -71,8 +78,24 @@ test "a motion is tabled in one meeting, and resumed in the next after a restart
     expect ask("b", "SHOW june 5") == `OK 5 RESUMED july 2 AT 2 STRIKE 1 "Mill" INSERT "High"`
     expect ask("b", "ENTRY july 2")
       == "OK 2 RESUMING june 4 CARRIED 1,2 dee ann ann,dee - cy Repave Mill Road"
+  })
+}
 
-    // The resumed motion is corrected, both before and after its amendment is settled.
+test "a resumed motion is corrected, both before and after its amendment is settled" {
+  scenarios.run(main, () => {
+    var model = Model {}
+    send_to_both("a", edit model, [
+      "OPEN june ann,bob,cy",
+      "MOVE june 1 ann bob Repave Mill Road",
+      "AMEND june 2 1 bob cy 2 1 High",
+      "TABLE june 3 1 cy ann ann,cy bob -",
+      "ADJOURN june 4",
+    ])
+
+    power_loss()
+    start([])
+    expect ask("b", "OPEN july ann,cy,dee") == "OK 1"
+    expect ask("b", "RESUME july 1 june 1 dee ann ann,dee - cy") == "OK 2 CARRIED 2 0 1 1,2"
     expect ask("b", "CORRECT july 2 1 cy 3 1 Street") == "ERR NOT_MOVER"
     expect ask("b", "CORRECT july 2 1 ann 3 1 Street") == "OK 3 Repave Mill Street"
     expect ask("b", "ENTRY july 3") == `OK 3 CORRECTED 1 ann AT 3 STRIKE 1 "Road" INSERT "Street"`
@@ -87,7 +110,8 @@ test "a motion is tabled in one meeting, and resumed in the next after a restart
 
 test "an amended motion is corrected, tabled and resumed, and lapses under its new ids" {
   scenarios.run(main, () => {
-    for request in [
+    var model = Model {}
+    send_to_both("setup", edit model, [
       "OPEN june ann,bob,cy",
       "ADJOURN june 1",
       "OPEN july ann,cy,dee",
@@ -96,9 +120,7 @@ test "an amended motion is corrected, tabled and resumed, and lapses under its n
       "AMEND august 2 1 bob cy 2 2 a tram",
       "VOTE august 3 2 bob ann,cy -",
       "CORRECT august 4 1 ann 3 1 buses",
-    ] {
-      expect ask("setup", request).starts_with("OK")
-    }
+    ])
 
     expect ask("a", "AMEND august 5 1 bob cy 4 2 trams") == "ERR RANGE"
     expect ask("a", "AMEND august 5 1 bob cy 3 1 trams") == "OK 6 3"
@@ -169,9 +191,7 @@ test "a terminal's unfinished line waits while others act, and is gone after a r
 test "when several meetings resume one motion at once, just one gets it (P7)" {
   scenarios.run(main, () => {
     var model = model_with_a_tabled_motion()
-    for request in ["OPEN july ann,bob", "OPEN august ann,bob"] {
-      expect ask("setup", request) == model.reply(request)
-    }
+    send_to_both("setup", edit model, ["OPEN july ann,bob", "OPEN august ann,bob"])
 
     requests = [
       "RESUME june 1 may 1 ann bob ann,bob - -",
@@ -190,16 +210,14 @@ test "when several meetings resume one motion at once, just one gets it (P7)" {
 // In the server and a new model, leaves an amended motion waiting in may, and june open and idle.
 fn model_with_a_tabled_motion() -> Model {
   var model = Model {}
-  for request in [
+  send_to_both("setup", edit model, [
     "OPEN may ann,bob",
     "MOVE may 1 ann bob Buy två buses",
     "AMEND may 2 1 bob ann 2 1 tre",
     "TABLE may 3 1 ann bob ann,bob - -",
     "ADJOURN may 4",
     "OPEN june ann,bob",
-  ] {
-    expect ask("setup", request) == model.reply(request)
-  }
+  ])
 
   model
 }
@@ -223,13 +241,11 @@ test "when several connections vote at once, one gets OK and the rest get STALE 
 test "different changes sent at once take effect one at a time (R13)" {
   scenarios.run(main, () => {
     var model = Model {}
-    for request in [
+    send_to_both("clerk", edit model, [
       "OPEN june ann,bob",
       "MOVE june 1 ann bob Buy two buses",
       "AMEND june 2 1 bob ann 2 1 six",
-    ] {
-      expect ask("clerk", request) == model.reply(request)
-    }
+    ])
 
     requests = [
       "VOTE june 3 2 ann,bob - -",
@@ -356,7 +372,7 @@ test "the server agrees with the model through kills and power failures (P4, P5)
     for run in 0..3 {
       for _ in 0..20 {
         request = traffic.next_request(edit rng, model)
-        expect (request, ask("run-{run}", request)) == (request, model.reply(request))
+        send_to_both("run-{run}", edit model, [request])
       }
 
       if rng.below(2) == 0 { kill() } else { power_loss() }
@@ -419,13 +435,11 @@ test "a batch that's closed unread is carried out up to some point, and no furth
 test "whatever fails, a change is whole or absent, and one that got OK is kept (P5)" {
   scenarios.run(main, () => {
     var model = Model {}
-    for request in [
+    send_to_both("setup", edit model, [
       "OPEN june ann,bob",
       "MOVE june 1 ann bob Buy två buses",
       "AMEND june 2 1 bob ann 2 1 tre",
-    ] {
-      expect ask("setup", request) == model.reply(request)
-    }
+    ])
 
     (change, probe) = each(
       ("VOTE june 3 2 bob,ann - -", "ENTRY june 4"),
@@ -444,7 +458,7 @@ test "whatever fails, a change is whole or absent, and one that got OK is kept (
     }
 
     // Whichever it was, it stays so after another change and a power failure.
-    expect ask("prober", "OPEN august di") == model.reply("OPEN august di")
+    send_to_both("prober", edit model, ["OPEN august di"])
     power_loss()
     start([])
     expect_state_of(model)
@@ -465,9 +479,10 @@ test "whatever fails during RESUME, the motion is in just one place (P7)" {
     }
 
     // Another meeting gets it exactly if june didn't.
-    for request in ["OPEN july ann,bob", "RESUME july 1 may 1 ann bob ann,bob - -"] {
-      expect ask("prober", request) == model.reply(request)
-    }
+    send_to_both("prober", edit model, [
+      "OPEN july ann,bob",
+      "RESUME july 1 may 1 ann bob ann,bob - -",
+    ])
 
     power_loss()
     start([])
@@ -520,18 +535,10 @@ test "a shutdown doesn't wait long for terminals that have paused" {
   })
 }
 
-test "a terminal may stay silent through a long debate" {
+test "a terminal may stay silent through a long debate, or over a weekend" {
   scenarios.run(main, () => {
     expect ask("a", "OPEN june ann") == "OK 1"
-    wait(8h)
-    expect ask("a", "FLOOR june") == "OK 1 IDLE -"
-  })
-}
-
-test "a terminal may stay connected over a weekend" {
-  scenarios.run(main, () => {
-    expect ask("a", "OPEN june ann") == "OK 1"
-    wait(72h, jumps: 2)
+    if each(true, false) { wait(8h) } else { wait(72h, jumps: 2) }
     expect ask("a", "FLOOR june") == "OK 1 IDLE -"
   })
 }
@@ -559,9 +566,10 @@ test "replies wait for a terminal that has stopped reading" {
 test "replies don't depend on where a terminal pauses, or for how long" (seed: u64) {
   scenarios.run(main, () => {
     var rng = random.new(seed), model = Model {}
-    for request in ["OPEN june ann,bob", "MOVE june 1 ann bob {"x".repeat(4_000)}"] {
-      expect ask("setup", request) == model.reply(request)
-    }
+    send_to_both("setup", edit model, [
+      "OPEN june ann,bob",
+      "MOVE june 1 ann bob {"x".repeat(4_000)}",
+    ])
 
     // The replies to 40 SHOWs are more than the network holds, so the server has to wait.
     batches: List<List<Text>> = [
