@@ -3,9 +3,11 @@
 // program's path in PROGRAM and a free port in PORT.
 import ../test/harness { Limits, connect_terminals, fill_meetings, start_server, stop_server }
 
+const open_files = 1_024
+
 fn main() {
-  server = start_server(Limits { open_files: 1_024 })
-  var terminals = connect_terminals(448)
+  server = start_server(Limits { open_files })
+  var terminals = connect_terminals(open_files)
   fill_meetings(edit terminals[..48], 1_000)
   stop_server(server)
 }

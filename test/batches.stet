@@ -1,7 +1,7 @@
 // What becomes of a batch when its caller closes all or half of a real socket (R20).
 import net
 import ./harness {
-  Exchange, Terminal, expect_replies, expect_reply, full_meeting, send, start_server, stop_server,
+  Exchange, Terminal, expect_replies, full_meeting, send, start_server, stop_server,
 }
 
 fn main() {
@@ -42,10 +42,10 @@ fn close_without_reading(prefix: Str, count: Int) {
 fn close_sending_side(batch: [Exchange]) {
   var terminal = Terminal()
   terminal.send_ahead(batch)
-  terminal.connection.send("OPEN unfinished ann")
+  terminal.send_bytes("OPEN unfinished ann")
   net.Net.shutdown(terminal.socket)
 
-  for exchange in batch { expect_reply(exchange, terminal.read_reply()) }
+  terminal.read_expected(batch)
   _ = terminal.read_reply() catch :closed {
     expect_replies([("FLOOR unfinished", "ERR NO_MEETING")])
     return

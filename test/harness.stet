@@ -63,7 +63,7 @@ pub fn connect() -> net.Conn {
 // A request, and the reply that it should get.
 pub type Exchange = (Text, Text)
 
-pub unique type Terminal { pub socket: net.Conn, pub connection: listener.Connection }
+pub unique type Terminal { pub socket: net.Conn, connection: listener.Connection }
 
 pub fn Terminal.new() -> Terminal {
   socket = connect()
@@ -83,10 +83,20 @@ pub fn Terminal.send(edit self, requests: [Text]) -> List<Text> {
   replies
 }
 
+// Sends bytes that needn't be whole lines, and reads nothing.
+pub fn Terminal.send_bytes(edit self, bytes: [u8]) {
+  @connection.send(bytes)
+  @connection.flush()
+}
+
 // Sends all of the requests, and reads nothing.
 pub fn Terminal.send_ahead(edit self, exchanges: [Exchange]) {
-  @connection.send("{exchanges.map(exchange => exchange.0).join("\n")}\n")
-  @connection.flush()
+  @send_bytes("{exchanges.map(exchange => exchange.0).join("\n")}\n")
+}
+
+// Reads and checks the replies to requests that have already been sent.
+pub fn Terminal.read_expected(edit self, exchanges: [Exchange]) {
+  for exchange in exchanges { expect_reply(exchange, @read_reply()) }
 }
 
 pub fn Terminal.read_reply(edit self) -> Text { @connection.read_line(1 << 20).utf8_lossy() }
@@ -95,7 +105,7 @@ pub fn Terminal.expect_replies(edit self, exchanges: [Exchange]) {
   for i, reply in @send(exchanges.map(exchange => exchange.0)) { expect_reply(exchanges[i], reply) }
 }
 
-pub fn expect_reply(exchange: Exchange, reply: Str) {
+fn expect_reply(exchange: Exchange, reply: Str) {
   (request, expected) = exchange
   if reply != expected {
     Log.line("{request.first_bytes(80)} got {reply.first_bytes(80)}")
@@ -114,7 +124,8 @@ pub fn expect_replies(exchanges: [Exchange]) {
   terminal.expect_replies(exchanges)
 }
 
-// Connects terminals that each send LIST, until there are `most` or the server closes one.
+// Connects terminals that each send LIST, until there are `most` or the server closes one. Each
+// needs an open file, so passing the server's limit on those takes every place.
 pub fn connect_terminals(most: Int) -> List<Terminal> {
   var terminals = List<Terminal>()
   while terminals.size < most {

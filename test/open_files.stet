@@ -16,6 +16,9 @@ fn main() {
   recover_from_too_low_a_limit()
 }
 
+// README.md's rule asks for 212 files here. This goes past it on purpose, since the rule leaves so
+// much to spare on a little data that it would hold even if the terminals took the store's share.
+// When 48 terminals were served under this limit, changes stopped at about 50 meetings.
 fn fill_under_a_low_limit() {
   server = start_server(Limits { open_files: 128 })
   var terminals = connect_terminals(48)

@@ -1,8 +1,12 @@
 // Which terminals keep their places when the server is full.
 import tasks
-import ./harness {
-  Exchange, Limits, Terminal, connect_terminals, expect_reply, start_server, stop_server,
-}
+import ./harness { Exchange, Limits, Terminal, connect_terminals, start_server, stop_server }
+
+const open_files = 1_024
+
+// The listener gives a new terminal 5 s before a newcomer may take its place, except in a flood.
+// A shorter pause would pass even if the server didn't protect terminals that have sent something.
+const long_pause = 7s
 
 fn main() {
   pause_anywhere()
@@ -10,10 +14,10 @@ fn main() {
 }
 
 fn pause_in_a_first_request() {
-  server = start_server(Limits { open_files: 1_024 })
+  server = start_server(Limits { open_files })
   var first = connect_and_send("OPEN june ann,b")
-  var others = connect_terminals(447)
-  _ = tasks.sleep(7s)
+  var others = connect_terminals(open_files)
+  _ = tasks.sleep(long_pause)
   if not connect_terminals(1).is_empty() { panic("the newcomer should be closed") }
 
   first.expect_replies([("ob", "OK 1")])
@@ -23,7 +27,7 @@ fn pause_in_a_first_request() {
 
 // Whatever a terminal has sent, it outlasts floods of newcomers. Just the silent ones give way.
 fn pause_anywhere() {
-  server = start_server(Limits { open_files: 1_024 })
+  server = start_server(Limits { open_files })
   exchanges: List<Exchange> = [
     ("LIST\r", "OK -"),
     ("\r", "ERR MISSING"),
@@ -39,13 +43,13 @@ fn pause_anywhere() {
       paused.push(Paused { terminal: connect_and_send(start), rest, exchange })
 
       var served = connect_and_send(concat(["LIST\n", start]))
-      expect_reply(("LIST", "OK -"), served.read_reply())
+      served.read_expected([("LIST", "OK -")])
       paused.push(Paused { terminal: served, rest, exchange })
     }
   }
 
   var silent = List.filled_by(3, _ => Terminal()), newcomers = List<Terminal>()
-  for delay in [0s, 7s] {
+  for delay in [0s, long_pause] {
     _ = tasks.sleep(delay)
     for _ in 0..200 {
       newcomers.push(connect_and_send("L") catch _ { continue })
@@ -66,13 +70,12 @@ fn pause_anywhere() {
 type Paused { terminal: Terminal, rest: List<u8>, exchange: Exchange }
 
 fn Paused.finish(edit self) {
-  @terminal.connection.send(concat([@rest, "\n"]))
-  expect_reply(@exchange, @terminal.read_reply())
+  @terminal.send_bytes(concat([@rest, "\n"]))
+  @terminal.read_expected([@exchange])
 }
 
 fn connect_and_send(bytes: [u8]) -> Terminal {
   var terminal = Terminal()
-  terminal.connection.send(bytes)
-  terminal.connection.flush()
+  terminal.send_bytes(bytes)
   terminal
 }

@@ -1,12 +1,12 @@
 // Runs the built server at SPEC.md's largest sizes, on real sockets and a real disk.
 import exec
 import tasks
-import ./harness { expect_replies, send, start_server, stop_server }
+import ./harness { Exchange, expect_replies, send, start_server, stop_server }
 
 fn main() {
   server = start_server()
   fill_server()
-  fill_meeting()
+  amend_many_times()
   vote_from_many_connections()
   table_many_motions()
   resume_from_many_meetings()
@@ -27,9 +27,9 @@ fn fill_server() {
 }
 
 // Gives meeting 0 all 2,000 entries, each of which replaces a whole wording of 2,000 words.
-fn fill_meeting() {
+fn amend_many_times() {
   (meeting, movers, roll) = (name(0), "{name(0)} {name(1)}", longest_roll())
-  var exchanges: List<(Text, Text)> = [
+  var exchanges: List<Exchange> = [
     ("MOVE {meeting} 1 {movers} {longest_wording(0)}", "OK 2 1"),
     ("AMEND {meeting} 2 1 {movers} 1 2000 {longest_wording(2)}", "OK 3 2"),
   ]
@@ -62,7 +62,7 @@ fn vote_from_many_connections() {
 // such amendments, whose ids are 2 and 3.
 fn table_many_motions() {
   (meeting, movers) = (name(2), "{name(0)} {name(1)}")
-  var exchanges: List<(Text, Text)> = [
+  var exchanges: List<Exchange> = [
     ("MOVE {meeting} 1 {movers} {longest_wording(1)}", "OK 2 1"),
     ("AMEND {meeting} 2 1 {movers} 1 2000 {longest_wording(2)}", "OK 3 2"),
     ("AMEND {meeting} 3 2 {movers} 1 2000 {longest_wording(3)}", "OK 4 3"),
@@ -92,7 +92,7 @@ fn resume_from_many_meetings() {
 // Nearly fills meeting 4 with corrections, each of which replaces a whole wording of 2,000 words.
 fn correct_many_times() {
   (meeting, mover, movers) = (name(4), name(0), "{name(0)} {name(1)}")
-  var exchanges: List<(Text, Text)> = [("MOVE {meeting} 1 {movers} {longest_wording(2)}", "OK 2 1")]
+  var exchanges: List<Exchange> = [("MOVE {meeting} 1 {movers} {longest_wording(2)}", "OK 2 1")]
   for number in 3..=1_997 {
     wording = longest_wording(number)
     exchanges.push(
@@ -132,7 +132,7 @@ fn check_what_was_tabled() {
 
 fn check_what_was_saved() {
   (meeting, roll) = (name(0), longest_roll())
-  var exchanges: List<(Text, Text)> = [
+  var exchanges: List<Exchange> = [
     ("LIST", "OK {List.filled_by(10_000, i => name(i)).join(",")}"),
     ("FLOOR {name(1)}", "OK 3 IDLE -"),
     ("ENTRY {name(9_999)} 1", "OK 1 OPENED {roll}"),

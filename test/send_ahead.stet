@@ -2,8 +2,7 @@
 import exec
 import tasks
 import ./harness {
-  Exchange, Limits, Terminal, expect_replies, expect_reply, full_meeting, remove_data, start_server,
-  stop_server,
+  Exchange, Limits, Terminal, expect_replies, full_meeting, remove_data, start_server, stop_server,
 }
 
 fn main() {
@@ -57,10 +56,7 @@ fn send_on_several_before_reading() {
   batch = batch_of(16 << 20)
   var terminals = List.filled_by(4, _ => Terminal())
   for edit terminal in terminals { terminal.send_ahead(batch) }
-  for edit terminal in terminals {
-    for exchange in batch { expect_reply(exchange, terminal.read_reply()) }
-  }
-
+  for edit terminal in terminals { terminal.read_expected(batch) }
   stop_server(server)
 }
 
@@ -85,7 +81,7 @@ fn send_then_read(batch: [Exchange], pause: Duration = 0s) -> Terminal {
   var terminal = Terminal()
   terminal.send_ahead(batch)
   _ = tasks.sleep(pause)
-  for exchange in batch { expect_reply(exchange, terminal.read_reply()) }
+  terminal.read_expected(batch)
   terminal
 }
 
