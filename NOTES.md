@@ -22,9 +22,9 @@
 - No connection times out, whether it's silent, partway through a line, or not reading its replies.
 - When no more terminals fit, a new one may take the place of one that has sent nothing yet.
 - If PORT or DATA is unset or empty, the server exits with 2. It creates DATA's folder if need be.
-- A connection opens like a web page's if its first line has HTTP's form, such as `GET / HTTP/1.1` or
-  `FLOOR june HTTP/1.1`, or if it begins as TLS or STUN does.
-- A change whose connection the disk closed may have been saved. Sending it again is safe, because of
-  `seq`. The cause is logged.
+- A connection opens like a web page's if its first line has HTTP's form, such as `GET / HTTP/1.1`
+  or `FLOOR june HTTP/1.1`, or if it begins as TLS or STUN does.
+- A change whose connection the disk closed may have been saved. Sending it again is safe, because
+  of `seq`. The cause is logged.
 - `stet needs -v` lists the optional storage settings. BACKUP_SENT names a folder that the server
   reads, and DATA_THERE or a bad BACKUP_MAX_LAG can stop it from starting.
